@@ -1,0 +1,39 @@
+import ./rank { Position, Rank }
+
+// A line through the ranks. Requests below it are refused. There's no line above the exempt rank,
+// so no cutoff can refuse that one.
+pub type Cutoff { internal position: Position }
+
+pub Cutoff is Equal
+
+// The cutoff that admits everything.
+pub fn Cutoff.open() -> Cutoff {
+  claim every rank: Rank { result.admits(rank) }
+
+  Cutoff { position: 0 }
+}
+
+// The cutoff that admits `lowest` and all that's above it.
+pub fn Cutoff.at(lowest: Rank) -> Cutoff {
+  claim every rank: Rank { result.admits(rank) == not rank.is_below(lowest) }
+
+  Cutoff { position: lowest.position() }
+}
+
+pub fn Cutoff.lowest_admitted(self) -> Rank {
+  claim Cutoff.at(result) == self
+
+  Rank.at_position(@position)
+}
+
+pub fn Cutoff.admits(self, rank: Rank) -> Bool {
+  claim if rank is :exempt { result }
+
+  rank.position() >= @position
+}
+
+pub proof fn lower_ranks_are_refused_first(cutoff: Cutoff, lower: Rank, higher: Rank) {
+  require lower.is_below(higher)
+
+  claim if cutoff.admits(lower) { cutoff.admits(higher) }
+}
