@@ -32,6 +32,13 @@ pub fn Cutoff.admits(self, rank: Rank) -> Bool {
   rank.position() >= @position
 }
 
+// A cutoff is written as the lowest rank that it admits.
+pub Cutoff is Shown, FromText {
+  fn text(self) -> Text { @lowest_admitted().text() }
+
+  fn read(text: Str) -> Cutoff? { Cutoff.at(try Rank.read(text)) }
+}
+
 pub proof fn lower_ranks_are_refused_first(cutoff: Cutoff, lower: Rank, higher: Rank) {
   require lower.is_below(higher)
 

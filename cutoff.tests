@@ -11,3 +11,10 @@ test "the strictest cutoff admits only exempt requests" {
   cutoff = Cutoff.at(:exempt)
   expect cutoff.admits(:exempt) and not cutoff.admits(:ordinary(255, 255))
 }
+
+test "a cutoff is sent as the lowest rank that it admits" (lowest: Rank) {
+  expect "{Cutoff.at(lowest)}" == "{lowest}"
+  expect Cutoff.read("{lowest}") == Cutoff.at(lowest)
+}
+
+expect Cutoff.read("256/1") is none

@@ -39,3 +39,22 @@ internal fn Rank.at_position(position: Position) -> Rank {
   if position == exempt_position { return :exempt }
   :ordinary(u8(position / group_count), u8(position % group_count))
 }
+
+// Services pass ranks to each other as "IMPORTANCE/GROUP" or "exempt".
+pub Rank is Shown, FromText {
+  fn text(self) -> Text {
+    match self {
+      :ordinary(importance, group) => "{importance}/{group}"
+      :exempt => "exempt"
+    }
+  }
+
+  // Read only what your own services wrote, since anyone else could call their request exempt.
+  fn read(text: Str) -> Rank? {
+    if text == "exempt" { return :exempt }
+    (importance, group) = text.cut('/')
+    :ordinary(try read_byte(importance), try read_byte(try group))
+  }
+}
+
+fn read_byte(digits: Str) -> u8? { u8.of(try digits.to_u64()) }
