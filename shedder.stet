@@ -6,9 +6,12 @@ pub module
 must only panic explicitly
 
 import ./cutoff
+import ./groups
 import ./rank
 
 pub type Importance = rank.Importance
 pub type Group = rank.Group
 pub type Rank = rank.Rank
 pub type Cutoff = cutoff.Cutoff
+pub type Period = groups.Period
+pub type Groups = groups.Groups

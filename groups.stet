@@ -1,0 +1,45 @@
+import sha256
+import siphash
+import ./rank { Group, Importance, Rank }
+
+pub type Period = Duration where it > 0s
+
+// Deals users into groups, and deals them again each period, so that nobody stays last in line.
+// Machines with the same secret and period agree on the groups without talking to each other.
+pub type Groups { key: [u8; 16], pub readonly period: Period }
+
+// Anyone who knows the secret can pick a user name that lands in a high group.
+pub fn Groups.new(secret: [u8], period: Period = 1h) -> Groups {
+  claim result.period == period
+
+  digest = sha256.sha256(secret)
+  var key: [u8; 16] = [0; 16]
+  key.copy_from(digest[..16])
+  Groups { key, period }
+}
+
+pub fn Groups.rank(self, importance: Importance, user: [u8], now: Moment) -> Rank {
+  :ordinary(importance, @group_of(user, now))
+}
+
+pub fn Groups.group_of(self, user: [u8], now: Moment) -> Group {
+  round = now.micros().floor_div(@period.micros())
+  u8.wrap(siphash.siphash13(@key, u64.wrap(round), user))
+}
+
+// The first reshuffle after `now`. There's one at each multiple of the period since 1970.
+pub fn Groups.next_reshuffle(self, now: Moment) -> Moment {
+  elapsed = now.micros().floor_mod(@period.micros()) * 1us
+  now + (@period - elapsed)
+}
+
+pub proof fn group_lasts_until_the_reshuffle(
+  groups: Groups,
+  user: [u8],
+  now: Moment,
+  later: Moment,
+) {
+  require now <= later < groups.next_reshuffle(now)
+
+  claim groups.group_of(user, later) == groups.group_of(user, now)
+}
