@@ -1,0 +1,92 @@
+// Counts an interval's arrivals by rank, and finds where a cutoff has to move to shed or let in a
+// given number of them.
+
+must only panic explicitly
+
+import ./cutoff { Cutoff }
+import ./rank { Position, Rank, exempt_position, group_count, importance_count }
+
+// The most groups that one move may let back in.
+internal type Stride = Int where 1 <= it <= group_count
+
+internal type Histogram {
+  // The ordinary arrivals, by position. It grows to cover the highest importance that has arrived.
+  counts: List<Size> = [],
+
+  // This includes the exempt arrivals.
+  pub readonly total: Size = 0,
+
+  // Whether each importance has ever arrived, in this interval or an earlier one.
+  is_in_use: [Bool; importance_count] = [false; importance_count],
+}
+  claim @counts.size <= exempt_position and @counts.sum() <= @total
+
+internal fn Histogram.new() -> Histogram {
+  claim result.total == 0
+
+  Histogram {}
+}
+
+// How many of the arrivals a cutoff refuses.
+internal spec fn Histogram.refusals(self, cutoff: Cutoff) -> Int {
+  claim 0 <= result <= @total
+
+  @counts[..min(cutoff.position, @counts.size)].sum()
+}
+
+internal fn Histogram.record(edit self, rank: Rank) {
+  claim @total == old @total + 1
+  claim every cutoff: Cutoff {
+    @refusals(cutoff) == (old self).refusals(cutoff) + Int(not cutoff.admits(rank))
+  }
+
+  @total += 1
+  :ordinary(importance, _) = rank else return
+  @is_in_use[importance] = true
+  @counts.grow_to((Int(importance) + 1) * group_count, 0)
+  @counts[rank.position()] += 1
+}
+
+internal fn Histogram.clear(edit self) {
+  claim @total == 0
+
+  @counts.clear()
+  @total = 0
+}
+
+internal fn Histogram.refused_by(self, cutoff: Cutoff) -> Size {
+  claim result == @refusals(cutoff)
+
+  var refused: Size = 0
+  for position in 0..min(cutoff.position, @counts.size) {
+    invariant refused == @counts[..position].sum()
+
+    prove @counts[..position + 1].sum() <= @total
+    refused += @counts[position]
+  }
+
+  refused
+}
+
+// Raises a cutoff until it refuses `needed` more of the arrivals, or all that aren't exempt.
+internal fn Histogram.tighten(self, cutoff: Cutoff, needed: Size) -> Cutoff {
+  spec goal = min(@refusals(cutoff) + needed, @refusals(Cutoff.at(:exempt)))
+
+  claim result.position >= cutoff.position
+  claim @refusals(result) >= goal
+  claim every nearer: Cutoff {
+    if cutoff.position <= nearer.position < result.position { @refusals(nearer) < goal }
+  }
+
+  sheddable = @refused_by(Cutoff.at(:exempt)) - @refused_by(cutoff)
+  var position = cutoff.position, left: Int = min(needed, sheddable)
+  while left > 0 {
+    invariant left == goal - @refusals(Cutoff { position })
+    invariant position == cutoff.position or @refusals(Cutoff { position: position - 1 }) < goal
+
+    left -= @counts[position]
+    position += 1
+  }
+
+  Cutoff { position }
+}

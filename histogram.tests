@@ -1,0 +1,37 @@
+fn histogram_of(ranks: [Rank]) -> Histogram {
+  var histogram = Histogram.new()
+  for rank in ranks { histogram.record(rank) }
+  histogram
+}
+
+fn cutoff_at(importance: u8, group: u8) -> Cutoff { Cutoff.at(:ordinary(importance, group)) }
+
+test "tightening stops as soon as enough is shed" {
+  histogram = histogram_of([:ordinary(5, 0), :ordinary(0, 9), :ordinary(0, 9), :ordinary(0, 3)])
+  expect histogram.tighten(Cutoff.open(), 0) == Cutoff.open()
+  expect histogram.tighten(Cutoff.open(), 1) == cutoff_at(0, 4)
+  expect histogram.tighten(Cutoff.open(), each(2, 3)) == cutoff_at(0, 10)
+  expect histogram.tighten(Cutoff.open(), 4) == cutoff_at(5, 1)
+}
+
+test "what was already refused doesn't count as newly shed" {
+  histogram = histogram_of([:ordinary(0, 3), :ordinary(0, 9)])
+  expect histogram.tighten(cutoff_at(0, 4), 1) == cutoff_at(0, 10)
+  expect histogram.tighten(cutoff_at(7, 0), 1) == cutoff_at(7, 0)
+}
+
+test "exempt arrivals are counted, but can't be shed" {
+  histogram = histogram_of([:exempt, :exempt, :ordinary(1, 1)])
+  expect histogram.total == 3
+  expect histogram.tighten(Cutoff.open(), 3) == cutoff_at(1, 2)
+}
+
+test "the highest ordinary rank can be shed" {
+  expect histogram_of([:ordinary(255, 255)]).tighten(Cutoff.open(), 1) == Cutoff.at(:exempt)
+}
+
+test "clearing forgets the arrivals" {
+  var histogram = histogram_of([:ordinary(1, 1), :exempt])
+  histogram.clear()
+  expect histogram.total == 0 and histogram.refused_by(Cutoff.at(:exempt)) == 0
+}
