@@ -90,3 +90,29 @@ internal fn Histogram.tighten(self, cutoff: Cutoff, needed: Size) -> Cutoff {
 
   Cutoff { position }
 }
+
+// Lowers a cutoff by at least one group and at most `stride`. Past the first group, it stops before
+// it would let in more than `room` of the arrivals.
+//
+// The counts alone can't be trusted here. Once callers refuse work early, the groups below the
+// cutoff look empty, and letting them all in would flood the service. Importances that have never
+// arrived don't use up the stride, so gaps in the caller's numbering don't slow the recovery.
+internal fn Histogram.loosen(self, cutoff: Cutoff, room: Size, stride: Stride) -> Cutoff {
+  claim result.position < cutoff.position or result == Cutoff.open()
+
+  var position = cutoff.position, groups_opened = 0, room_left: Int = room
+  while position > 0 {
+    next = position - 1
+    if @is_in_use[next / group_count] {
+      if groups_opened == stride { break }
+      arrivals = if next < @counts.size { @counts[next] } else { 0 }
+      if groups_opened > 0 and arrivals > room_left { break }
+      room_left -= arrivals
+      groups_opened += 1
+    }
+
+    position = next
+  }
+
+  Cutoff { position }
+}

@@ -35,3 +35,28 @@ test "clearing forgets the arrivals" {
   histogram.clear()
   expect histogram.total == 0 and histogram.refused_by(Cutoff.at(:exempt)) == 0
 }
+
+test "loosening lets in only as many as there's room for" {
+  histogram = histogram_of([:ordinary(0, 9), :ordinary(0, 7), :ordinary(0, 5), :ordinary(0, 5)])
+  expect histogram.loosen(cutoff_at(0, 10), room: 1, stride: 256) == cutoff_at(0, 8)
+  expect histogram.loosen(cutoff_at(0, 10), room: each(2, 3), stride: 256) == cutoff_at(0, 6)
+  expect histogram.loosen(cutoff_at(0, 10), room: 4, stride: 256) == Cutoff.open()
+}
+
+test "a group that's larger than the room still gets back in, by itself" {
+  histogram = histogram_of([:ordinary(0, 9), :ordinary(0, 9)])
+  expect histogram.loosen(cutoff_at(0, 10), room: 0, stride: 256) == cutoff_at(0, 9)
+}
+
+test "groups that look empty are opened a stride at a time" {
+  histogram = histogram_of([:ordinary(0, 200)])
+  expect histogram.loosen(cutoff_at(0, 100), room: 1000, stride: 3) == cutoff_at(0, 97)
+}
+
+test "loosening skips unused importances, but not one that has only gone quiet" {
+  var histogram = histogram_of([:ordinary(10, 0)])
+  histogram.clear()
+  histogram.record(:ordinary(200, 50))
+  expect histogram.loosen(cutoff_at(200, 1), room: 1000, stride: 3) == cutoff_at(10, 254)
+  expect histogram.loosen(cutoff_at(10, 1), room: 0, stride: 1) == Cutoff.open()
+}
