@@ -7,6 +7,7 @@ must only panic explicitly
 
 import ./cutoff
 import ./groups
+import ./policy
 import ./rank
 
 pub type Importance = rank.Importance
@@ -15,3 +16,8 @@ pub type Rank = rank.Rank
 pub type Cutoff = cutoff.Cutoff
 pub type Period = groups.Period
 pub type Groups = groups.Groups
+pub type Delay = policy.Delay
+pub type Percent = policy.Percent
+pub type Settings = policy.Settings
+pub type Traffic = policy.Traffic
+pub type Load = policy.Load

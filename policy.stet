@@ -1,0 +1,86 @@
+// Decides whether an interval was overloaded, and how much to shed or let back in.
+
+must only panic explicitly
+
+import ./groups { Period }
+
+pub type Delay = Duration where it >= 0s
+pub type Percent = Int where 1 <= it <= 100
+
+pub data Settings {
+  // An interval is overloaded if its mean queueing delay is above this.
+  target_delay: Delay = 20ms,
+
+  // How soon to work off the delay that's above the target. Keep it to two intervals or more, or
+  // the cutoff will overshoot.
+  drain_time: Period = 2s,
+
+  // The most of its admitted requests that one interval may shed. This limits the harm of one
+  // misleading interval, such as one in which the process was paused.
+  max_shed_percent: Percent = 50,
+
+  // How much one calm interval may add to its admitted requests. One group always gets back in.
+  max_growth_percent: Percent = 5,
+}
+
+// What happened in one interval.
+pub data Traffic {
+  arrived: Size,
+  admitted: Size,
+
+  // The requests that left the queue to be worked on, whenever they were admitted.
+  started: Size,
+
+  // The mean queueing delay of those, or none if there weren't any.
+  delay: Delay?,
+}
+
+// An interval is stalled if it admitted requests but started none, so that there's no delay to
+// read.
+pub type Load = calm | overloaded | stalled
+
+pub fn Settings.load(self, traffic: Traffic) -> Load {
+  claim (result is :overloaded) == (traffic.delay is some(delay) and delay > @target_delay)
+
+  match traffic.delay {
+    some(delay) => if delay > @target_delay { :overloaded } else { :calm }
+
+    // A cutoff that admits nothing causes no reports, so it would never loosen if it waited for
+    // one.
+    none => if traffic.admitted == 0 { :calm } else { :stalled }
+  }
+}
+
+// How many fewer requests to admit after an overloaded interval. The workers were busy, so the
+// number that started is what the service can take. Aiming at that, and not at a share of what was
+// admitted, keeps a long backlog from tightening the cutoff again and again as it drains.
+internal fn Settings.amount_to_shed(self, traffic: Traffic) -> Size {
+  claim result * 100 < traffic.admitted * @max_shed_percent + 100
+
+  // What's left fits the service, unless the limit on one move is in the way.
+  claim traffic.admitted - result <= traffic.started
+    or result * 100 >= traffic.admitted * @max_shed_percent
+
+  // However long the delay, it never aims below half of what the service got through.
+  claim result == 0 or 2 * (traffic.admitted - result) >= traffic.started
+
+  wanted = traffic.started - @kept_for_backlog(traffic)
+  limit = (traffic.admitted * @max_shed_percent).ceil_div(100)
+  min(max(traffic.admitted - wanted, 0), limit)
+}
+
+// The part of the service's capacity that works off the excess delay within the drain time. It's at
+// most half, so that the most important requests keep their place.
+fn Settings.kept_for_backlog(self, traffic: Traffic) -> Size {
+  claim 2 * result <= traffic.started
+
+  delay = traffic.delay else return 0
+  drain_micros = @drain_time.micros()
+  excess_micros = (delay - @target_delay).micros().clamp(0, drain_micros / 2)
+  Int(i128(traffic.started) * excess_micros / drain_micros)
+}
+
+// How many more requests there's room for after a calm interval.
+internal fn Settings.room_to_grow(self, traffic: Traffic) -> Size {
+  traffic.admitted * @max_growth_percent / 100
+}

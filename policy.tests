@@ -1,0 +1,42 @@
+const defaults = Settings {}
+
+fn traffic_of(admitted: Size, started: Size, delay: Delay?) -> Traffic {
+  Traffic { arrived: admitted, admitted, started, delay }
+}
+
+test "only a delay above the target is overload" {
+  expect defaults.load(traffic_of(100, 100, 20ms)) == :calm
+  expect defaults.load(traffic_of(100, 100, 20_001us)) == :overloaded
+}
+
+test "silence is calm only if nothing was admitted" {
+  expect defaults.load(traffic_of(0, 0, none)) == :calm
+  expect defaults.load(traffic_of(1, 0, none)) == :stalled
+}
+
+test "it sheds the surplus, and a share for the backlog" {
+  // An excess of 200ms is a tenth of the drain time.
+  expect defaults.amount_to_shed(traffic_of(1300, 1000, 220ms)) == 300 + 100
+}
+
+test "it sheds no more while a backlog drains fast enough" {
+  expect defaults.amount_to_shed(traffic_of(900, 1000, 220ms)) == 0
+  expect defaults.amount_to_shed(traffic_of(500, 1000, 1h)) == 0
+  expect defaults.amount_to_shed(traffic_of(501, 1000, 1h)) == 1
+}
+
+test "one interval sheds no more than its limit" {
+  paused = traffic_of(1000, 10, 900ms)
+  expect defaults.amount_to_shed(paused) == 500
+  expect Settings { max_shed_percent: 100 }.amount_to_shed(paused) == 994
+}
+
+test "a small limit still lets a small service shed" {
+  expect Settings { max_shed_percent: 1 }.amount_to_shed(traffic_of(10, 5, 1s)) == 1
+}
+
+test "one slow request in a quiet interval sheds nothing" {
+  expect defaults.amount_to_shed(traffic_of(1, 1, 1h)) == 0
+}
+
+expect defaults.room_to_grow(traffic_of(1000, 1000, 0s)) == 50
