@@ -1,8 +1,6 @@
 // Counts an interval's arrivals by rank, and finds where a cutoff has to move to shed or let in a
 // given number of them.
 
-must only panic explicitly
-
 import ./cutoff { Cutoff }
 import ./rank { Position, Rank, exempt_position, group_count, importance_count }
 
@@ -68,16 +66,23 @@ internal fn Histogram.refused_by(self, cutoff: Cutoff) -> Size {
   refused
 }
 
+spec fn Histogram.refusal_goal(self, needed: Int, from: Cutoff) -> Int {
+  min(@refusals(from) + needed, @refusals(Cutoff.at(:exempt)))
+}
+
+// Whether a move refuses enough of the arrivals, and no shorter move does.
+internal spec fn Histogram.is_nearest_to_shed(self, needed: Int, from: Cutoff, to: Cutoff) -> Bool {
+  goal = @refusal_goal(needed, from)
+  to.position >= from.position and @refusals(to) >= goal and every nearer: Cutoff {
+    if from.position <= nearer.position < to.position { @refusals(nearer) < goal }
+  }
+}
+
 // Raises a cutoff until it refuses `needed` more of the arrivals, or all that aren't exempt.
 internal fn Histogram.tighten(self, cutoff: Cutoff, needed: Size) -> Cutoff {
-  spec goal = min(@refusals(cutoff) + needed, @refusals(Cutoff.at(:exempt)))
+  claim @is_nearest_to_shed(needed, from: cutoff, to: result)
 
-  claim result.position >= cutoff.position
-  claim @refusals(result) >= goal
-  claim every nearer: Cutoff {
-    if cutoff.position <= nearer.position < result.position { @refusals(nearer) < goal }
-  }
-
+  spec goal = @refusal_goal(needed, cutoff)
   sheddable = @refused_by(Cutoff.at(:exempt)) - @refused_by(cutoff)
   var position = cutoff.position, left: Int = min(needed, sheddable)
   while left > 0 {

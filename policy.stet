@@ -1,7 +1,5 @@
 // Decides whether an interval was overloaded, and how much to shed or let back in.
 
-must only panic explicitly
-
 import ./groups { Period }
 
 pub type Delay = Duration where it >= 0s

@@ -5,15 +5,16 @@ pub module
 // A server shares this package's state among its requests, where a panic would end the process.
 must only panic explicitly
 
-import ./cutoff
+import ./cutoff as cutoffs
 import ./groups
+import ./histogram { Histogram, Stride }
 import ./policy
-import ./rank
+import ./rank as ranks
 
-pub type Importance = rank.Importance
-pub type Group = rank.Group
-pub type Rank = rank.Rank
-pub type Cutoff = cutoff.Cutoff
+pub type Importance = ranks.Importance
+pub type Group = ranks.Group
+pub type Rank = ranks.Rank
+pub type Cutoff = cutoffs.Cutoff
 pub type Period = groups.Period
 pub type Groups = groups.Groups
 pub type Delay = policy.Delay
@@ -21,3 +22,97 @@ pub type Percent = policy.Percent
 pub type Settings = policy.Settings
 pub type Traffic = policy.Traffic
 pub type Load = policy.Load
+
+// Guards one queue. Call `admit` as each request arrives, `report_delay` as work on it starts, and
+// `end_interval` on a timer. To share it among tasks or cores, make a locked port of it.
+pub port type Shedder {
+  pub readonly settings: Settings,
+  current: Cutoff = Cutoff.open(),
+  arrivals: Histogram = Histogram.new(),
+  started: Size = 0,
+  total_delay: Delay = 0s,
+
+  // This grows with each calm interval, so that the cutoff stays near where overload last put it,
+  // but doesn't take long to open once the overload is over.
+  stride: Stride = 1,
+}
+  claim every pub method except [end_interval] { @current == old @current }
+
+pub fn Shedder.new(settings: Settings = Settings {}) -> Shedder {
+  claim result.cutoff() == Cutoff.open()
+
+  Shedder { settings }
+}
+
+// Send this with each response, including refusals, so that callers can refuse doomed work early.
+pub fn Shedder.cutoff(self) -> Cutoff { @current }
+
+// Counts an arrival, and returns whether it may join the queue.
+pub fn Shedder.admit(edit self, rank: Rank) -> Bool {
+  claim result == @cutoff().admits(rank)
+  claim if rank is :exempt { result }
+  claim @arrivals.total == old @arrivals.total + 1
+  claim every cutoff: Cutoff {
+    @arrivals.refusals(cutoff) == (old @arrivals).refusals(cutoff) + Int(not cutoff.admits(rank))
+  }
+
+  @arrivals.record(rank)
+  @current.admits(rank)
+}
+
+// Reports how long a request waited before work on it started. Report every one, exempt or not, and
+// not a sample, since the number of reports is taken as what the service can get through.
+pub fn Shedder.report_delay(edit self, delay: Delay) {
+  @started += 1
+  @total_delay += delay
+}
+
+// Moves the cutoff and starts a new interval. Returns what happened in the one that ended.
+pub fn Shedder.end_interval(edit self) -> Traffic {
+  spec before = old @current
+  spec arrivals = old @arrivals
+
+  claim result.arrived == arrivals.total
+  claim result.admitted == arrivals.total - arrivals.refusals(before)
+
+  // Overload never lets in a request that was being refused.
+  claim if old @started > 0 and old @total_delay / old @started > @settings.target_delay {
+    every rank: Rank { before.admits(rank) or not @cutoff().admits(rank) }
+  }
+
+  // It sheds the needed amount, or else all that it can, and no nearer cutoff would have.
+  claim if @settings.load(result) is :overloaded {
+    arrivals.is_nearest_to_shed(@settings.amount_to_shed(result), from: before, to: @cutoff())
+  }
+
+  claim if @settings.load(result) is :calm {
+    @cutoff().lowest_admitted().is_below(before.lowest_admitted()) or @cutoff() == Cutoff.open()
+  }
+
+  traffic = @traffic()
+  match @settings.load(traffic) {
+    :overloaded => {
+      @current = @arrivals.tighten(@current, @settings.amount_to_shed(traffic))
+      @stride = 1
+    }
+    :calm => {
+      @current = @arrivals.loosen(@current, @settings.room_to_grow(traffic), @stride)
+      @stride = min(@stride + 1, ranks.group_count)
+    }
+    :stalled => {}
+  }
+
+  @arrivals.clear()
+  @started = 0
+  @total_delay = 0s
+  traffic
+}
+
+fn Shedder.traffic(self) -> Traffic {
+  Traffic {
+    arrived: @arrivals.total,
+    admitted: @arrivals.total - @arrivals.refused_by(@current),
+    started: @started,
+    delay: if @started == 0 { none } else { @total_delay / @started },
+  }
+}

@@ -1,0 +1,68 @@
+import cores
+
+// One request arrives from each group, and `started` requests report the same delay.
+fn Shedder.run_interval(edit self, started: Size, delay: Delay) -> Rank {
+  for group in 0..256 { _ = @admit(:ordinary(0, u8(group))) }
+  for _ in 0..started { @report_delay(delay) }
+  _ = @end_interval()
+  @cutoff().lowest_admitted()
+}
+
+test "an interval reports its own traffic, and none of the last one's" {
+  var shedder = Shedder.new()
+  _ = shedder.run_interval(200, 21ms)
+  expect not shedder.admit(:ordinary(0, 0))
+  expect shedder.admit(:ordinary(1, 0)) and shedder.admit(:exempt)
+  for delay in [1ms, 2ms, 3ms, 10ms] { shedder.report_delay(delay) }
+  expect shedder.end_interval() == Traffic { arrived: 3, admitted: 2, started: 4, delay: 4ms }
+}
+
+test "overload moves the cutoff to what the service can take, and leaves it there" {
+  var shedder = Shedder.new()
+  expect shedder.run_interval(200, 20ms) == :ordinary(0, 0)
+  expect shedder.run_interval(200, 220ms) == :ordinary(0, 256 - 180)
+  expect shedder.run_interval(200, 120ms) == :ordinary(0, 256 - 180)
+}
+
+test "calm intervals loosen faster and faster, until the next overload" {
+  var shedder = Shedder.new()
+  expect shedder.run_interval(200, 21ms) == :ordinary(0, 56)
+  for group in [55, 53, 50] {
+    expect shedder.run_interval(200, 1ms) == :ordinary(0, u8(group))
+  }
+
+  expect shedder.run_interval(200, 21ms) == :ordinary(0, 56)
+  expect shedder.run_interval(200, 1ms) == :ordinary(0, 55)
+}
+
+test "a stalled service isn't mistaken for a calm one" {
+  var shedder = Shedder.new()
+  expect shedder.run_interval(200, 21ms) == :ordinary(0, 56)
+  expect shedder.run_interval(0, 0s) == :ordinary(0, 56)
+}
+
+test "a flood of exempt requests pushes out all the others, who get back in afterward" {
+  var shedder = Shedder.new()
+  for _ in 0..1000 { expect shedder.admit(:exempt) }
+  expect shedder.run_interval(100, 1s) == :ordinary(1, 0)
+  expect shedder.run_interval(0, 0s) == :ordinary(0, 255)
+  for _ in 0..90 { _ = shedder.run_interval(1, 0s) }
+  expect shedder.cutoff() == Cutoff.open()
+}
+
+locked port Gate = Shedder
+
+test "cores that share a shedder lose none of its counts" {
+  simulate(only: [], () => with Gate = Shedder.new() {
+    var intervals = cores.map([0, 1, 2], group => {
+      _ = Gate.admit(:ordinary(0, u8(group)))
+      expect Gate.admit(:exempt)
+      Gate.report_delay(1s)
+      Gate.end_interval()
+    })
+
+    intervals.push(Gate.end_interval())
+    expect intervals.sum(traffic => traffic.arrived) == 6
+    expect intervals.sum(traffic => traffic.started) == 3
+  })
+}
