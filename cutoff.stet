@@ -32,6 +32,22 @@ pub fn Cutoff.admits(self, rank: Rank) -> Bool {
   rank.position() >= @position
 }
 
+// The cutoff for work that needs both of two services.
+pub fn Cutoff.stricter(self, other: Cutoff) -> Cutoff {
+  claim every rank: Rank {
+    result.admits(rank) == (@admits(rank) and other.admits(rank))
+  }
+
+  Cutoff { position: max(@position, other.position) }
+}
+
+// The cutoff for work that can use either of two services, such as replicas.
+pub fn Cutoff.looser(self, other: Cutoff) -> Cutoff {
+  claim every rank: Rank { result.admits(rank) == (@admits(rank) or other.admits(rank)) }
+
+  Cutoff { position: min(@position, other.position) }
+}
+
 // A cutoff is written as the lowest rank that it admits.
 pub Cutoff is Shown, FromText {
   fn text(self) -> Text { @lowest_admitted().text() }

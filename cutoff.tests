@@ -18,3 +18,10 @@ test "a cutoff is sent as the lowest rank that it admits" (lowest: Rank) {
 }
 
 expect Cutoff.read("256/1") is none
+
+test "two cutoffs combine in either order" {
+  low = Cutoff.at(:ordinary(1, 200))
+  high = Cutoff.at(:ordinary(2, 3))
+  expect low.stricter(high) == high and high.stricter(low) == high
+  expect low.looser(high) == low and high.looser(low) == low
+}

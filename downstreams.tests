@@ -1,0 +1,56 @@
+import cores
+
+const mild = Cutoff.at(:ordinary(0, 40))
+const severe = Cutoff.at(:ordinary(2, 7))
+
+test "work is held to the strictest of the services that it needs" {
+  now = Clock.monotonic()
+  var downstreams = Downstreams.new()
+  downstreams.record("stock", mild, now)
+  downstreams.record("payments", severe, now)
+  expect downstreams.cutoff_for(["stock", "payments", "unknown"], now) == severe
+  expect downstreams.cutoff_for(["stock", "unknown"], now) == mild
+  expect downstreams.cutoff_for([], now) == Cutoff.open()
+}
+
+test "a new report replaces a stricter one" {
+  now = Clock.monotonic()
+  var downstreams = Downstreams.new()
+  downstreams.record("stock", severe, now)
+  downstreams.record("stock", mild, now)
+  expect downstreams.cutoff_of("stock", now) == mild
+}
+
+test "a service that refused everyone is tried again when its report expires" {
+  now = Clock.monotonic()
+  var downstreams = Downstreams.new(max_age: 5s)
+  downstreams.record("stock", Cutoff.at(:exempt), now)
+  expect downstreams.cutoff_of("stock", now + 5s - 1us) == Cutoff.at(:exempt)
+  expect downstreams.cutoff_of("stock", now + 5s) == Cutoff.open()
+}
+
+test "only expired reports are forgotten" {
+  now = Clock.monotonic()
+  var downstreams = Downstreams.new()
+  downstreams.record("gone", severe, now)
+  downstreams.record("stock", mild, now + 1s)
+  downstreams.forget_expired(now + 3s)
+  expect downstreams.reports.keys() == ["stock"]
+}
+
+locked port Heard = Downstreams
+
+test "cores can record and read at the same time" {
+  now = Clock.monotonic()
+  simulate(only: [], () => with Heard = Downstreams.new() {
+    _ = cores.map([1, 2, 3], number => {
+      cutoff = Cutoff.at(:ordinary(u8(number), 0))
+      Heard.record("service {number}", cutoff, now)
+      expect Heard.cutoff_of("service {number}", now) == cutoff
+      number
+    })
+
+    combined = Heard.cutoff_for(["service 1", "service 2", "service 3"], now)
+    expect combined == Cutoff.at(:ordinary(3, 0))
+  })
+}
