@@ -1,0 +1,83 @@
+// Runs the package in front of a simulated queue, to see that the cutoff settles where it should.
+
+import random
+import shedder { Cutoff, Groups, Rank, Shedder, Traffic }
+
+const tick = 10ms
+const ticks_per_second = 100
+const capacity = 1000  // Requests a second.
+
+type Service {
+  // Whether callers know the cutoff, so that what's below it never arrives.
+  callers_refuse_early: Bool,
+  gate: Shedder = Shedder.new(),
+  groups: Groups = Groups.new("secret"),
+  queue: Deque<Moment> = Deque(),
+  now: Moment = Moment.epoch(),
+  rng: random.Rng = random.new(1),
+}
+
+// A tenth of the requests are important.
+fn Service.receive_request(edit self) {
+  importance: u8 = if @rng.below(10) == 0 { 200 } else { 10 }
+  rank = @groups.rank(importance, "user {@rng.below(5000)}", @now)
+  if @callers_refuse_early and not @gate.cutoff().admits(rank) { return }
+  if @gate.admit(rank) { @queue.push_back(@now) }
+}
+
+// Runs one interval a second, with requests arriving at an uneven pace around `rate`.
+fn Service.run(edit self, seconds: Size, rate: Size) -> List<Traffic> {
+  var intervals = List<Traffic>()
+  for _ in 0..seconds {
+    for _ in 0..ticks_per_second {
+      for _ in 0..rate / ticks_per_second + @rng.below(7) - 3 { @receive_request() }
+      for _ in 0..capacity / ticks_per_second {
+        queued_at = @queue.pop_front() else break
+        @gate.report_delay(@now - queued_at)
+      }
+
+      @now += tick
+    }
+
+    intervals.push(@gate.end_interval())
+  }
+
+  intervals
+}
+
+test "a service with room to spare refuses nobody" {
+  var service = Service { callers_refuse_early: false }
+  expect service.run(30, rate: 900).all(traffic => traffic.admitted == traffic.arrived)
+}
+
+test "under lasting overload, the queue stays short and the service stays busy" {
+  var service = Service { callers_refuse_early: each(false, true) }
+  rate = each(1200, 2000, 5000)
+  _ = service.run(45, rate)
+  settled = service.run(30, rate)
+  expect settled.all(traffic => traffic.delay is some(delay) and delay < 250ms)
+  expect settled.sum(traffic => traffic.started) >= 30 * capacity * 95 / 100
+}
+
+test "under lasting overload, nearly every user gets the same answer throughout" {
+  var service = Service { callers_refuse_early: each(false, true) }
+  _ = service.run(30, rate: 2000)
+  var strictest = service.gate.cutoff(), loosest = strictest
+  for _ in 0..60 {
+    _ = service.run(1, rate: 2000)
+    strictest = strictest.stricter(service.gate.cutoff())
+    loosest = loosest.looser(service.gate.cutoff())
+  }
+
+  ranks = List.filled_by(1000, n => service.groups.rank(10, "user {n}", service.now))
+  expect ranks.count(rank => strictest.admits(rank) == loosest.admits(rank)) >= 850
+  expect strictest.admits(:ordinary(200, 0))
+}
+
+test "everyone is back within a minute of the overload's end" {
+  var service = Service { callers_refuse_early: each(false, true) }
+  _ = service.run(30, rate: 5000)
+  expect service.gate.cutoff() != Cutoff.open()
+  _ = service.run(60, rate: 700)
+  expect service.gate.cutoff() == Cutoff.open()
+}
