@@ -1,6 +1,8 @@
 // Decides whether an interval was overloaded, and how much to shed or let back in.
 
 import ./groups { Period }
+import ./histogram { Stride }
+import ./rank { group_count }
 
 pub type Delay = Duration where it >= 0s
 pub type Percent = Int where 1 <= it <= 100
@@ -17,8 +19,8 @@ pub data Settings {
   // misleading interval, such as one in which the process was paused.
   max_shed_percent: Percent = 50,
 
-  // How much one calm interval may add to its admitted requests. One group always gets back in.
-  max_growth_percent: Percent = 5,
+  // How much one calm interval may add to its admitted requests, to find out if more will fit.
+  growth_percent: Percent = 5,
 }
 
 // What happened in one interval.
@@ -78,7 +80,16 @@ fn Settings.kept_for_backlog(self, traffic: Traffic) -> Size {
   Int(i128(traffic.started) * excess_micros / drain_micros)
 }
 
-// How many more requests there's room for after a calm interval.
-internal fn Settings.room_to_grow(self, traffic: Traffic) -> Size {
-  traffic.admitted * @max_growth_percent / 100
+// How many more requests there's room for after a calm interval. Working off a backlog leaves the
+// cutoff well short of the capacity that the overload showed, so half of that gap is offered at
+// once.
+internal fn Settings.room_to_grow(self, traffic: Traffic, known_capacity: Size) -> Size {
+  max(traffic.admitted * @growth_percent / 100, (known_capacity - traffic.admitted) / 2)
+}
+
+// The stride after a calm interval. It grows slowly near the service's capacity, so that few users
+// see their answer change, and doubles while a tenth of that capacity is going unused.
+internal fn next_stride(stride: Stride, traffic: Traffic, known_capacity: Size) -> Stride {
+  is_underused = traffic.admitted * 10 < known_capacity * 9
+  min(if is_underused { stride * 2 } else { stride + 1 }, group_count)
 }

@@ -39,4 +39,13 @@ test "one slow request in a quiet interval sheds nothing" {
   expect defaults.amount_to_shed(traffic_of(1, 1, 1h)) == 0
 }
 
-expect defaults.room_to_grow(traffic_of(1000, 1000, 0s)) == 50
+test "growth is careful near the known capacity, and quick well below it" {
+  busy = traffic_of(1000, 1000, 0s)
+  expect defaults.room_to_grow(busy, known_capacity: 1000) == 50
+  expect next_stride(4, busy, known_capacity: 1000) == 5
+
+  half_idle = traffic_of(500, 500, 0s)
+  expect defaults.room_to_grow(half_idle, known_capacity: 1000) == 250
+  expect next_stride(4, half_idle, known_capacity: 1000) == 8
+  expect next_stride(200, half_idle, known_capacity: 1000) == 256
+}

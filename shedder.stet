@@ -31,10 +31,12 @@ pub port type Shedder {
   arrivals: Histogram = Histogram.new(),
   started: Size = 0,
   total_delay: Delay = 0s,
-
-  // This grows with each calm interval, so that the cutoff stays near where overload last put it,
-  // but doesn't take long to open once the overload is over.
+  last_load: Load = :calm,
   stride: Stride = 1,
+
+  // The most requests that started in an interval of the latest overload. Its last interval alone
+  // would be too low, since the queue may have run dry partway through.
+  known_capacity: Size = 0,
 }
   claim every pub method except [end_interval] { @current == old @current }
 
@@ -90,18 +92,25 @@ pub fn Shedder.end_interval(edit self) -> Traffic {
   }
 
   traffic = @traffic()
-  match @settings.load(traffic) {
+  load = @settings.load(traffic)
+  match load {
     :overloaded => {
       @current = @arrivals.tighten(@current, @settings.amount_to_shed(traffic))
+      if @last_load is :calm or traffic.started > @known_capacity {
+        @known_capacity = traffic.started
+      }
+
       @stride = 1
     }
     :calm => {
-      @current = @arrivals.loosen(@current, @settings.room_to_grow(traffic), @stride)
-      @stride = min(@stride + 1, ranks.group_count)
+      room = @settings.room_to_grow(traffic, @known_capacity)
+      @current = @arrivals.loosen(@current, room, @stride)
+      @stride = policy.next_stride(@stride, traffic, @known_capacity)
     }
     :stalled => {}
   }
 
+  @last_load = load
   @arrivals.clear()
   @started = 0
   @total_delay = 0s

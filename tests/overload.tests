@@ -81,3 +81,9 @@ test "everyone is back within a minute of the overload's end" {
   _ = service.run(60, rate: 700)
   expect service.gate.cutoff() == Cutoff.open()
 }
+
+test "capacity isn't left unused for long after a backlog drains" {
+  var service = Service { callers_refuse_early: each(false, true) }
+  intervals = service.run(45, rate: each(2000, 5000))
+  expect intervals.count(traffic => traffic.started < capacity * 8 / 10) <= 7
+}
