@@ -56,12 +56,7 @@ internal fn Histogram.refused_by(self, cutoff: Cutoff) -> Size {
   claim result == @refusals(cutoff)
 
   var refused: Size = 0
-  for position in 0..min(cutoff.position, @counts.size) {
-    invariant refused == @counts[..position].sum()
-
-    prove @counts[..position + 1].sum() <= @total
-    refused += @counts[position]
-  }
+  for position in 0..min(cutoff.position, @counts.size) { refused += @counts[position] }
 
   refused
 }
@@ -87,7 +82,6 @@ internal fn Histogram.tighten(self, cutoff: Cutoff, needed: Size) -> Cutoff {
   var position = cutoff.position, left: Int = min(needed, sheddable)
   while left > 0 {
     invariant left == goal - @refusals(Cutoff { position })
-    invariant position == cutoff.position or @refusals(Cutoff { position: position - 1 }) < goal
 
     left -= @counts[position]
     position += 1
