@@ -41,6 +41,7 @@ pub type Load = calm | overloaded | stalled
 
 pub fn Settings.load(self, traffic: Traffic) -> Load {
   claim (result is :overloaded) == (traffic.delay is some(delay) and delay > @target_delay)
+  claim (result is :stalled) == (traffic.delay is none and traffic.admitted > 0)
 
   match traffic.delay {
     some(delay) => if delay > @target_delay { :overloaded } else { :calm }
