@@ -23,6 +23,13 @@ test "groups change exactly at the reshuffle, even before 1970" {
   expect deal(groups, end) != deal(groups, start)
 }
 
+test "a period that outlasts the calendar never reshuffles" {
+  groups = Groups.new("secret", Duration.from_seconds(Int.max_value()))
+  end = groups.next_reshuffle(on_the_hour)
+  expect end.micros() == last_micros
+  expect deal(groups, end) == deal(groups, on_the_hour)
+}
+
 test "another secret deals other groups" {
   expect deal(Groups.new("one"), on_the_hour) != deal(Groups.new("two"), on_the_hour)
 }
