@@ -65,9 +65,26 @@ internal fn Settings.amount_to_shed(self, traffic: Traffic) -> Size {
   // However long the delay, it never aims below half of what the service got through.
   claim result == 0 or 2 * (traffic.admitted - result) >= traffic.started
 
+  // It leaves no more of the service idle than the excess delay's share of the drain time. So a
+  // delay that's barely over the target turns away only what the service couldn't get through.
+  spec spare = traffic.started - (traffic.admitted - result)
+  spec backlog = traffic.started * @excess_micros(traffic)
+
+  claim result == 0 or spare * @drain_time.micros() <= backlog
+
+  // Nor does it leave less than that, rounded down, unless one of the limits is reached.
+  claim (spare + 1) * @drain_time.micros() > backlog
+    or (spare + 1) * @drain_time.micros() > traffic.started * (@drain_time.micros() / 2)
+    or result * 100 >= traffic.admitted * @max_shed_percent
+
   wanted = traffic.started - @kept_for_backlog(traffic)
   limit = (traffic.admitted * @max_shed_percent).ceil_div(100)
   min(max(traffic.admitted - wanted, 0), limit)
+}
+
+// How far the mean delay is above the target.
+spec fn Settings.excess_micros(self, traffic: Traffic) -> Int {
+  if traffic.delay is some(delay) { max(delay.micros() - @target_delay.micros(), 0) } else { 0 }
 }
 
 // The part of the service's capacity that works off the excess delay within the drain time. It's at

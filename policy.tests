@@ -19,6 +19,13 @@ test "it sheds the surplus, and a share for the backlog" {
   expect defaults.amount_to_shed(traffic_of(1300, 1000, 220ms)) == 300 + 100
 }
 
+test "a delay that's barely over the target sheds only the surplus" {
+  expect defaults.amount_to_shed(traffic_of(1000, 1000, 20_001us)) == 0
+  expect defaults.amount_to_shed(traffic_of(1300, 1000, 20_001us)) == 300
+  expect defaults.amount_to_shed(traffic_of(1000, 1000, 21_999us)) == 0
+  expect defaults.amount_to_shed(traffic_of(1000, 1000, 22ms)) == 1
+}
+
 test "it sheds no more while a backlog drains fast enough" {
   expect defaults.amount_to_shed(traffic_of(900, 1000, 220ms)) == 0
   expect defaults.amount_to_shed(traffic_of(500, 1000, 1h)) == 0
