@@ -39,9 +39,20 @@ pub port type Shedder {
   known_capacity: Size = 0,
 }
   claim every pub method except [end_interval] { @current == old @current }
+  claim every pub method except [admit, end_interval] { identical(@arrivals, old @arrivals) }
+  claim every pub method except [report_delay, end_interval] {
+    @started == old @started and @total_delay == old @total_delay
+  }
+  claim every pub method { @settings == old @settings }
+
+// Whether nothing has been counted in this interval yet.
+spec fn Shedder.is_interval_empty(self) -> Bool {
+  @arrivals.total == 0 and @started == 0 and @total_delay == 0s
+}
 
 pub fn Shedder.new(settings: Settings = Settings {}) -> Shedder {
   claim result.cutoff() == Cutoff.open()
+  claim result.settings == settings and result.is_interval_empty()
 
   Shedder { settings }
 }
@@ -65,6 +76,11 @@ pub fn Shedder.admit(edit self, rank: Rank) -> Bool {
 // Reports how long a request waited before work on it started. Report every one, exempt or not, and
 // not a sample, since the number of reports is taken as what the service can get through.
 pub fn Shedder.report_delay(edit self, delay: Delay) {
+  claim @started == old @started + 1
+
+  // A Duration stops at 2^60 microseconds, which is some 36,000 years.
+  claim @total_delay.micros() == min((old @total_delay).micros() + delay.micros(), 1 << 60)
+
   @started += 1
   @total_delay += delay
 }
@@ -76,6 +92,16 @@ pub fn Shedder.end_interval(edit self) -> Traffic {
 
   claim result.arrived == arrivals.total
   claim result.admitted == arrivals.total - arrivals.refusals(before)
+  claim result.started == old @started
+
+  // The delay is the mean of those reported, rounded down to a microsecond.
+  claim (result.delay is none) == (result.started == 0)
+  claim if result.delay is some(mean) {
+    0 <= (old @total_delay).micros() - mean.micros() * result.started < result.started
+  }
+
+  claim @is_interval_empty()
+  claim if @settings.load(result) is :stalled { @cutoff() == before }
 
   // Overload never lets in a request that was being refused.
   claim if old @started > 0 and old @total_delay / old @started > @settings.target_delay {

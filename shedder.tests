@@ -17,6 +17,12 @@ test "an interval reports its own traffic, and none of the last one's" {
   expect shedder.end_interval() == Traffic { arrived: 3, admitted: 2, started: 4, delay: 4ms }
 }
 
+test "delays that are too long to add up still count as overload" {
+  var shedder = Shedder.new()
+  endless = Duration.from_seconds(Int.max_value())
+  expect shedder.run_interval(200, endless) == :ordinary(0, 128)
+}
+
 test "overload moves the cutoff to what the service can take, and leaves it there" {
   var shedder = Shedder.new()
   expect shedder.run_interval(200, 20ms) == :ordinary(0, 0)
