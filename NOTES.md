@@ -19,6 +19,7 @@
 - The same secret, period and user give the same group in every release.
 - Exempt requests count as load, so enough of them push out everything else.
 - An interval with no reported delay is calm if it admitted nothing. Otherwise it's stalled, and the cutoff stays.
+- The known capacity is the most requests that started in one interval of the latest overload. An overload lasts until the next calm interval, and a stall neither starts nor ends one.
 - The first calm interval after an overload lets one group back in. Each later one may let in one more than the last was allowed, or twice as many while over a tenth of the known capacity is unused, up to 256.
 - Past its first group, a calm interval lets in no more arrivals than the larger of `growth_percent` of those admitted and half of the unused capacity.
 - Importances that have never arrived don't slow the recovery, so their numbering may have gaps.

@@ -31,8 +31,10 @@ pub port type Shedder {
   arrivals: Histogram = Histogram.new(),
   started: Size = 0,
   total_delay: Delay = 0s,
-  last_load: Load = :calm,
   stride: Stride = 1,
+
+  // An overload lasts from an overloaded interval to the next calm one. Stalls don't affect it.
+  is_in_overload: Bool = false,
 
   // The most requests that started in an interval of the latest overload. Its last interval alone
   // would be too low, since the queue may have run dry partway through.
@@ -42,6 +44,9 @@ pub port type Shedder {
   claim every pub method except [admit, end_interval] { identical(@arrivals, old @arrivals) }
   claim every pub method except [report_delay, end_interval] {
     @started == old @started and @total_delay == old @total_delay
+  }
+  claim every pub method except [end_interval] {
+    @is_in_overload == old @is_in_overload and @known_capacity == old @known_capacity
   }
   claim every pub method { @settings == old @settings }
 
@@ -53,6 +58,7 @@ spec fn Shedder.is_interval_empty(self) -> Bool {
 pub fn Shedder.new(settings: Settings = Settings {}) -> Shedder {
   claim result.cutoff() == Cutoff.open()
   claim result.settings == settings and result.is_interval_empty()
+  claim not result.is_in_overload and result.known_capacity == 0
 
   Shedder { settings }
 }
@@ -117,26 +123,38 @@ pub fn Shedder.end_interval(edit self) -> Traffic {
     @cutoff().lowest_admitted().is_below(before.lowest_admitted()) or @cutoff() == Cutoff.open()
   }
 
+  claim @is_in_overload == match @settings.load(result) {
+    :overloaded => true
+    :calm => false
+    :stalled => old @is_in_overload
+  }
+
+  claim @known_capacity == match @settings.load(result) {
+    :overloaded if old @is_in_overload => max(old @known_capacity, result.started)
+    :overloaded => result.started
+    :calm | :stalled => old @known_capacity
+  }
+
   traffic = @traffic()
-  load = @settings.load(traffic)
-  match load {
+  match @settings.load(traffic) {
     :overloaded => {
       @current = @arrivals.tighten(@current, @settings.amount_to_shed(traffic))
-      if @last_load is :calm or traffic.started > @known_capacity {
+      if not @is_in_overload or traffic.started > @known_capacity {
         @known_capacity = traffic.started
       }
 
       @stride = 1
+      @is_in_overload = true
     }
     :calm => {
       room = @settings.room_to_grow(traffic, @known_capacity)
       @current = @arrivals.loosen(@current, room, @stride)
       @stride = policy.next_stride(@stride, traffic, @known_capacity)
+      @is_in_overload = false
     }
     :stalled => {}
   }
 
-  @last_load = load
   @arrivals.clear()
   @started = 0
   @total_delay = 0s

@@ -47,6 +47,52 @@ test "a stalled service isn't mistaken for a calm one" {
   expect shedder.run_interval(0, 0s) == :ordinary(0, 56)
 }
 
+test "the known capacity is the most that started in any interval of an overload" {
+  var shedder = Shedder.new()
+  for (started, known) in [(150, 150), (200, 200), (90, 200)] {
+    _ = shedder.run_interval(started, 1s)
+    expect shedder.known_capacity == known
+  }
+}
+
+test "a stall doesn't split an overload in two" {
+  var shedder = Shedder.new()
+  _ = shedder.run_interval(200, 1s)
+  _ = shedder.run_interval(0, 0s)
+  _ = shedder.run_interval(90, 1s)
+  expect shedder.known_capacity == 200
+}
+
+test "calm intervals keep the known capacity, however many start" {
+  var shedder = Shedder.new()
+  _ = shedder.run_interval(200, 1s)
+  _ = shedder.run_interval(each(10, 300), 0s)
+  expect shedder.known_capacity == 200
+}
+
+test "a new overload replaces the known capacity, even if it begins with a stall" {
+  var shedder = Shedder.new()
+  _ = shedder.run_interval(200, 1s)
+  _ = shedder.run_interval(200, 0s)
+  for _ in 0..each(0, 1, 2) { _ = shedder.run_interval(0, 0s) }
+  _ = shedder.run_interval(90, 1s)
+  expect shedder.known_capacity == 90
+}
+
+test "a service that stalls and comes back slower isn't flooded for its old capacity" {
+  var shedder = Shedder.new()
+  _ = shedder.run_interval(250, 21ms)
+  _ = shedder.run_interval(250, 0s)
+  _ = shedder.run_interval(0, 0s)
+  for _ in 0..3 { _ = shedder.run_interval(40, 21ms) }
+  expect shedder.cutoff().lowest_admitted() == :ordinary(0, 256 - 40)
+
+  // It has room for a twentieth more each time, which is two requests.
+  for admitted in [41, 43, 45, 47] {
+    expect shedder.run_interval(40, 0s) == :ordinary(0, u8(256 - admitted))
+  }
+}
+
 test "a flood of exempt requests pushes out all the others, who get back in afterward" {
   var shedder = Shedder.new()
   for _ in 0..1000 { expect shedder.admit(:exempt) }
