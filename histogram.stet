@@ -2,7 +2,7 @@
 // given number of them.
 
 import ./cutoff { Cutoff }
-import ./rank { Position, Rank, exempt_position, group_count, importance_count }
+import ./rank { Importance, Position, Rank, exempt_position, group_count, importance_count }
 
 // The most groups that one move may let back in.
 internal type Stride = Int where 1 <= it <= group_count
@@ -18,9 +18,11 @@ internal type Histogram {
   is_in_use: [Bool; importance_count] = [false; importance_count],
 }
   claim @counts.size <= exempt_position and @counts.sum() <= @total
+  claim every position, count in @counts { count == 0 or @is_in_use[position / group_count] }
 
 internal fn Histogram.new() -> Histogram {
   claim result.total == 0
+  claim every importance: Importance { not result.has_seen(importance) }
 
   Histogram {}
 }
@@ -32,10 +34,22 @@ internal spec fn Histogram.refusals(self, cutoff: Cutoff) -> Int {
   @counts[..min(cutoff.position, @counts.size)].sum()
 }
 
+internal spec fn Histogram.has_seen(self, importance: Importance) -> Bool { @is_in_use[importance] }
+
+// How many groups a cutoff refuses, among the importances that have ever arrived.
+internal spec fn Histogram.groups_refused(self, cutoff: Cutoff) -> Int {
+  range_list(0, cutoff.position).count(position => @is_in_use[position / group_count])
+}
+
 internal fn Histogram.record(edit self, rank: Rank) {
   claim @total == old @total + 1
   claim every cutoff: Cutoff {
     @refusals(cutoff) == (old self).refusals(cutoff) + Int(not cutoff.admits(rank))
+  }
+
+  claim every importance: Importance {
+    @has_seen(importance)
+      == ((old self).has_seen(importance) or (rank is :ordinary(own, _) and own == importance))
   }
 
   @total += 1
@@ -46,7 +60,7 @@ internal fn Histogram.record(edit self, rank: Rank) {
 }
 
 internal fn Histogram.clear(edit self) {
-  claim @total == 0
+  claim @total == 0 and @is_in_use == old @is_in_use
 
   @counts.clear()
   @total = 0
@@ -90,6 +104,33 @@ internal fn Histogram.tighten(self, cutoff: Cutoff, needed: Size) -> Cutoff {
   Cutoff { position }
 }
 
+// Whether a move lets in at most `stride` groups, and either just one or at most `room` arrivals.
+internal spec fn Histogram.is_within_limits(
+  self,
+  room: Int,
+  stride: Int,
+  from: Cutoff,
+  to: Cutoff,
+) -> Bool {
+  groups = @groups_refused(from) - @groups_refused(to)
+  groups <= stride and (groups <= 1 or @refusals(from) - @refusals(to) <= room)
+}
+
+// Whether a move loosens within those limits, and no longer move does.
+internal spec fn Histogram.is_furthest_within_limits(
+  self,
+  room: Int,
+  stride: Int,
+  from: Cutoff,
+  to: Cutoff,
+) -> Bool {
+  to.position <= from.position
+    and @is_within_limits(room, stride, from, to)
+    and every further: Cutoff {
+      if further.position < to.position { not @is_within_limits(room, stride, from, to: further) }
+    }
+}
+
 // Lowers a cutoff by at least one group and at most `stride`. Past the first group, it stops before
 // it would let in more than `room` of the arrivals.
 //
@@ -98,9 +139,14 @@ internal fn Histogram.tighten(self, cutoff: Cutoff, needed: Size) -> Cutoff {
 // arrived don't use up the stride, so gaps in the caller's numbering don't slow the recovery.
 internal fn Histogram.loosen(self, cutoff: Cutoff, room: Size, stride: Stride) -> Cutoff {
   claim result.position < cutoff.position or result == Cutoff.open()
+  claim @is_furthest_within_limits(room, stride, from: cutoff, to: result)
 
   var position = cutoff.position, groups_opened = 0, room_left: Int = room
   while position > 0 {
+    invariant groups_opened == @groups_refused(cutoff) - @groups_refused(Cutoff { position })
+    invariant room - room_left == @refusals(cutoff) - @refusals(Cutoff { position })
+    invariant groups_opened <= stride and (groups_opened <= 1 or room_left >= 0)
+
     next = position - 1
     if @is_in_use[next / group_count] {
       if groups_opened == stride { break }

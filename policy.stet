@@ -102,12 +102,27 @@ fn Settings.kept_for_backlog(self, traffic: Traffic) -> Size {
 // cutoff well short of the capacity that the overload showed, so half of that gap is offered at
 // once.
 internal fn Settings.room_to_grow(self, traffic: Traffic, known_capacity: Size) -> Size {
+  spec unused = known_capacity - traffic.admitted
+  spec growth = traffic.admitted * @growth_percent
+
+  claim result * 100 <= growth or result * 2 <= unused
+  claim (result + 1) * 100 > growth and (result + 1) * 2 > unused
+
   max(traffic.admitted * @growth_percent / 100, (known_capacity - traffic.admitted) / 2)
 }
 
 // The stride after a calm interval. It grows slowly near the service's capacity, so that few users
 // see their answer change, and doubles while a tenth of that capacity is going unused.
 internal fn next_stride(stride: Stride, traffic: Traffic, known_capacity: Size) -> Stride {
+  spec unused = known_capacity - traffic.admitted
+
+  claim result > stride or result == group_count
+  claim if unused * 10 > known_capacity {
+    result == min(2 * stride, group_count)
+  } else {
+    result <= stride + 1
+  }
+
   is_underused = traffic.admitted * 10 < known_capacity * 9
   min(if is_underused { stride * 2 } else { stride + 1 }, group_count)
 }

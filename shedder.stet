@@ -46,7 +46,9 @@ pub port type Shedder {
     @started == old @started and @total_delay == old @total_delay
   }
   claim every pub method except [end_interval] {
-    @is_in_overload == old @is_in_overload and @known_capacity == old @known_capacity
+    @stride == old @stride
+      and @is_in_overload == old @is_in_overload
+      and @known_capacity == old @known_capacity
   }
   claim every pub method { @settings == old @settings }
 
@@ -59,6 +61,7 @@ pub fn Shedder.new(settings: Settings = Settings {}) -> Shedder {
   claim result.cutoff() == Cutoff.open()
   claim result.settings == settings and result.is_interval_empty()
   claim not result.is_in_overload and result.known_capacity == 0
+  claim every importance: Importance { not result.arrivals.has_seen(importance) }
 
   Shedder { settings }
 }
@@ -73,6 +76,11 @@ pub fn Shedder.admit(edit self, rank: Rank) -> Bool {
   claim @arrivals.total == old @arrivals.total + 1
   claim every cutoff: Cutoff {
     @arrivals.refusals(cutoff) == (old @arrivals).refusals(cutoff) + Int(not cutoff.admits(rank))
+  }
+
+  claim every importance: Importance {
+    @arrivals.has_seen(importance)
+      == ((old @arrivals).has_seen(importance) or (rank is :ordinary(own, _) and own == importance))
   }
 
   @arrivals.record(rank)
@@ -121,6 +129,26 @@ pub fn Shedder.end_interval(edit self) -> Traffic {
 
   claim if @settings.load(result) is :calm {
     @cutoff().lowest_admitted().is_below(before.lowest_admitted()) or @cutoff() == Cutoff.open()
+  }
+
+  // It lets in all that the stride and the room allow, and no more.
+  claim if @settings.load(result) is :calm {
+    arrivals.is_furthest_within_limits(
+      @settings.room_to_grow(result, old @known_capacity),
+      old @stride,
+      from: before,
+      to: @cutoff(),
+    )
+  }
+
+  claim @stride == match @settings.load(result) {
+    :overloaded => 1
+    :calm => policy.next_stride(old @stride, result, old @known_capacity)
+    :stalled => old @stride
+  }
+
+  claim every importance: Importance {
+    @arrivals.has_seen(importance) == arrivals.has_seen(importance)
   }
 
   claim @is_in_overload == match @settings.load(result) {
