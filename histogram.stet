@@ -41,6 +41,50 @@ internal spec fn Histogram.groups_refused(self, cutoff: Cutoff) -> Int {
   range_list(0, cutoff.position).count(position => @is_in_use[position / group_count])
 }
 
+internal spec fn Histogram.importances_seen(self) -> Int { @is_in_use.count(is_seen => is_seen) }
+
+internal proof fn Histogram.each_importance_has_256_groups(self) {
+  claim @groups_refused(Cutoff.at(:exempt)) == 256 * @importances_seen()
+
+  count_groups(@is_in_use, importance_count)
+}
+
+proof fn count_groups(is_in_use: [Bool], importances: Int) {
+  require 0 <= importances <= is_in_use.size
+
+  claim range_list(0, 256 * importances).count(position => is_in_use[position / group_count])
+    == 256 * is_in_use[..importances].count(is_seen => is_seen)
+
+  if importances > 0 {
+    count_groups(is_in_use, importances - 1)
+    prove range_list(256 * (importances - 1), 256 * importances)
+        .count(position => is_in_use[position / group_count])
+      == if is_in_use[importances - 1] { 256 } else { 0 }
+  }
+}
+
+// A new importance adds groups on either side of a cutoff, and takes none away.
+internal proof fn Histogram.groups_only_grow(self, earlier: Histogram, cutoff: Cutoff) {
+  require every importance: Importance { @has_seen(importance) or not earlier.has_seen(importance) }
+
+  spec top = Cutoff.at(:exempt)
+
+  claim @groups_refused(cutoff) >= earlier.groups_refused(cutoff)
+  claim @groups_refused(top) - @groups_refused(cutoff)
+    >= earlier.groups_refused(top) - earlier.groups_refused(cutoff)
+
+  prove every position in 0..exempt_position {
+    @is_in_use[position / group_count] or not earlier.is_in_use[position / group_count]
+  } by {
+    prove @has_seen(u8(position / group_count)) or not earlier.has_seen(u8(position / group_count))
+  }
+
+  prove range_list(cutoff.position, exempt_position)
+      .count(position => @is_in_use[position / group_count])
+    >= range_list(cutoff.position, exempt_position)
+      .count(position => earlier.is_in_use[position / group_count])
+}
+
 internal fn Histogram.record(edit self, rank: Rank) {
   claim @total == old @total + 1
   claim every cutoff: Cutoff {
@@ -131,6 +175,15 @@ internal spec fn Histogram.is_furthest_within_limits(
     }
 }
 
+// Whether the `stride` groups below a cutoff hold at most `room` arrivals.
+internal spec fn Histogram.has_room_for_stride(self, room: Int, stride: Int, from: Cutoff) -> Bool {
+  every to: Cutoff {
+    if @groups_refused(from) - @groups_refused(to) <= stride {
+      @refusals(from) - @refusals(to) <= room
+    }
+  }
+}
+
 // Lowers a cutoff by at least one group and at most `stride`. Past the first group, it stops before
 // it would let in more than `room` of the arrivals.
 //
@@ -140,6 +193,14 @@ internal spec fn Histogram.is_furthest_within_limits(
 internal fn Histogram.loosen(self, cutoff: Cutoff, room: Size, stride: Stride) -> Cutoff {
   claim result.position < cutoff.position or result == Cutoff.open()
   claim @is_furthest_within_limits(room, stride, from: cutoff, to: result)
+
+  // It doesn't stop among the unused importances at the bottom, or short of a stride that fits.
+  spec opened = @groups_refused(cutoff) - @groups_refused(result)
+
+  claim result == Cutoff.open() or (@groups_refused(result) > 0 and opened >= 1)
+  claim if @has_room_for_stride(room, stride, from: cutoff) {
+    result == Cutoff.open() or opened == stride
+  }
 
   var position = cutoff.position, groups_opened = 0, room_left: Int = room
   while position > 0 {

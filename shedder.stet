@@ -5,6 +5,8 @@ pub module
 // A server shares this package's state among its requests, where a panic would end the process.
 must only panic explicitly
 
+part recovery
+
 import ./cutoff as cutoffs
 import ./groups
 import ./histogram { Histogram, Stride }
@@ -39,7 +41,11 @@ pub port type Shedder {
   // The most requests that started in an interval of the latest overload. Its last interval alone
   // would be too low, since the queue may have run dry partway through.
   known_capacity: Size = 0,
+  calm_run: ProofOnly<CalmRun> = proof_only(CalmRun {}),
 }
+  claim 0 <= @calm_run.roomy <= @calm_run.intervals and @stride > min(@calm_run.intervals, 255)
+  claim @is_recovering_on_time()
+  claim every pub method except [end_interval] { @calm_run == old @calm_run }
   claim every pub method except [end_interval] { @current == old @current }
   claim every pub method except [admit, end_interval] { identical(@arrivals, old @arrivals) }
   claim every pub method except [report_delay, end_interval] {
@@ -84,6 +90,7 @@ pub fn Shedder.admit(edit self, rank: Rank) -> Bool {
   }
 
   @arrivals.record(rank)
+  proof @arrivals.groups_only_grow(old @arrivals, @current)
   @current.admits(rank)
 }
 
@@ -163,6 +170,24 @@ pub fn Shedder.end_interval(edit self) -> Traffic {
     :calm | :stalled => old @known_capacity
   }
 
+  // Every calm interval counts toward recovery. One that refused nobody is roomy, as is the case
+  // when callers refuse early.
+  claim match @settings.load(result) {
+    :overloaded => @calm_run == CalmRun {}
+    :calm => @calm_run == (old @calm_run).extended(
+      is_roomy: arrivals.has_room_for_stride(
+        @settings.room_to_grow(result, old @known_capacity),
+        old @stride,
+        from: before,
+      )
+    )
+    :stalled => @calm_run == old @calm_run
+  }
+
+  claim if @settings.load(result) is :calm and result.admitted == result.arrived {
+    @calm_run.roomy == (old @calm_run).roomy + 1
+  }
+
   traffic = @traffic()
   match @settings.load(traffic) {
     :overloaded => {
@@ -172,10 +197,14 @@ pub fn Shedder.end_interval(edit self) -> Traffic {
       }
 
       @stride = 1
+      @calm_run = proof_only(CalmRun {})
       @is_in_overload = true
     }
     :calm => {
       room = @settings.room_to_grow(traffic, @known_capacity)
+      @calm_run = proof_only(
+        @calm_run.extended(is_roomy: @arrivals.has_room_for_stride(room, @stride, from: @current))
+      )
       @current = @arrivals.loosen(@current, room, @stride)
       @stride = policy.next_stride(@stride, traffic, @known_capacity)
       @is_in_overload = false

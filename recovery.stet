@@ -1,0 +1,45 @@
+// Proves how soon everyone gets back in after an overload. None of this runs.
+
+part of shedder
+
+// The calm intervals since the last overloaded one. Stalled ones neither count nor end the run.
+spec data CalmRun {
+  intervals: Int = 0,
+
+  // Those of them that had room for the arrivals in all of the groups that their stride reached.
+  roomy: Int = 0,
+}
+
+spec fn CalmRun.extended(self, is_roomy: Bool) -> CalmRun {
+  CalmRun { intervals: @intervals + 1, roomy: @roomy + Int(is_roomy) }
+}
+
+// The fewest groups that the run lets in, unless it runs out of them. Its roomy intervals let in at
+// least 1, 2, 3 and so on up to 256, and each of the others lets in at least one.
+spec fn CalmRun.fewest_groups_opened(self) -> Int {
+  ramp = min(@roomy, 256)
+  ramp * (ramp + 1) / 2 + 256 * (@roomy - ramp) + (@intervals - @roomy)
+}
+
+// Whether the cutoff has come as far as the calm run should have brought it.
+spec fn Shedder.is_recovering_on_time(self) -> Bool {
+  refused = @arrivals.groups_refused(@current)
+  all = @arrivals.groups_refused(Cutoff.at(:exempt))
+  @calm_run.intervals == 0
+    or @current == Cutoff.open()
+    or 0 < refused <= all - @calm_run.fewest_groups_opened()
+}
+
+// This holds after any sequence of calls, and so for any traffic.
+pub proof fn everyone_gets_back_in(shedder: Shedder) {
+  spec run = shedder.calm_run
+  spec importances = shedder.arrivals.importances_seen()
+  spec is_open = shedder.cutoff() == Cutoff.open()
+
+  claim if run.intervals >= 256 * max(importances, 1) { is_open }
+  claim if run.roomy >= 128 + importances { is_open }
+  claim if run.roomy >= 64 and importances <= 8 { is_open }
+  claim if run.roomy >= 23 and importances <= 1 { is_open }
+
+  shedder.arrivals.each_importance_has_256_groups()
+}
