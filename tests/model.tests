@@ -1,0 +1,175 @@
+// Compares a shedder with a plain model of SPEC.md and NOTES.md, over long drawn runs of calls. The
+// model keeps lists where the shedder keeps totals, and shares no code with it.
+
+import random
+import shedder { Cutoff, Rank, Settings, Shedder, Traffic }
+
+// A rank as (importance, group), which tuples put in the right order.
+type Place = (Int, Int)
+
+const lowest: Place = (0, 0)
+const exempt: Place = (256, 0)
+
+fn just_above(place: Place) -> Place {
+  if place.1 == 255 { (place.0 + 1, 0) } else { (place.0, place.1 + 1) }
+}
+
+fn rank_of(place: Place) -> Rank {
+  if place == exempt { :exempt } else { :ordinary(u8(place.0), u8(place.1)) }
+}
+
+type Model {
+  settings: Settings,
+  lowest_admitted: Place = lowest,
+  arrivals: List<Place> = [],
+  delays: List<Int> = [],
+  importances: Set<Int> = Set(),
+
+  // How many requests started in each interval of the latest overload.
+  latest_overload: List<Int> = [],
+  calm_intervals: Int = 0,
+  stride: Int = 1,
+}
+
+fn Model.admit(edit self, place: Place) -> Bool {
+  @arrivals.push(place)
+  if place != exempt { @importances.add(place.0) }
+  place >= @lowest_admitted
+}
+
+fn Model.end_interval(edit self) -> Traffic {
+  admitted = @arrivals.count(place => place >= @lowest_admitted)
+  started = @delays.size
+  delay: Duration? = if started == 0 { none } else { @delays.sum() / started * 1us }
+  if delay is some(mean) and mean > @settings.target_delay {
+    @shed(admitted, started, excess: mean - @settings.target_delay)
+  } else if started > 0 or admitted == 0 {
+    @let_back_in(admitted)
+  }
+
+  traffic = Traffic { arrived: @arrivals.size, admitted, started, delay }
+  @arrivals.clear()
+  @delays.clear()
+  traffic
+}
+
+fn Model.shed(edit self, admitted: Int, started: Int, excess: Duration) {
+  drain = @settings.drain_time
+  for_backlog = started * min(excess, drain / 2).micros() / drain.micros()
+  var needed = 0
+  while admitted - needed > started - for_backlog
+      and needed * 100 < admitted * @settings.max_shed_percent {
+    needed += 1
+  }
+
+  candidates = @arrivals.filter(place => @lowest_admitted <= place and place < exempt).sorted()
+  if candidates.first_items(needed).last() is some(last) { @lowest_admitted = just_above(last) }
+
+  if @calm_intervals > 0 { @latest_overload.clear() }
+  @latest_overload.push(started)
+  @calm_intervals = 0
+  @stride = 1
+}
+
+fn Model.let_back_in(edit self, admitted: Int) {
+  capacity = @latest_overload.max() else 0
+  unused = capacity - admitted
+  room = max(admitted * @settings.growth_percent / 100, unused / 2)
+
+  // The groups that are waiting to get back in, with the next in line last.
+  var line = List<Place>()
+  for importance in @importances.keys().sorted() {
+    for group in 0..256 {
+      if (importance, group) < @lowest_admitted { line.push((importance, group)) }
+    }
+  }
+
+  refused = @arrivals.filter(place => place < @lowest_admitted)
+  for turn in 0..@stride {
+    next = line.last() else break
+    if turn > 0 and refused.count(place => place >= next) > room { break }
+    _ = line.pop()
+  }
+
+  @lowest_admitted = if line.last() is some(next) { just_above(next) } else { lowest }
+  @calm_intervals += 1
+  @stride = min(if unused * 10 > capacity { @stride * 2 } else { @stride + 1 }, 256)
+}
+
+type Weather = overloaded | borderline | calm | stalled | silent
+
+// The shape of the traffic for a stretch of intervals.
+type Spell { weather: Weather, arrivals: Int, capacity: Int, refuses_early: Bool }
+
+// Makes each call on both the shedder and the model, and expects the same answer.
+type Run { gate: Shedder, model: Model, importances: List<Int>, rng: random.Rng }
+
+fn Run.new(seed: u64) -> Run {
+  var rng = random.new(seed)
+  settings = Settings {
+    target_delay: pick(edit rng, [0s, 20ms, 20ms, 1s]),
+    drain_time: pick(edit rng, [1us, 333_333us, 2s, 2s, 1h]),
+    max_shed_percent: pick(edit rng, [1, 33, 50, 50, 100]),
+    growth_percent: pick(edit rng, [1, 5, 5, 40, 100]),
+  }
+
+  importances = rng.sample([0, 1, 2, 100, 254, 255], rng.between(1, 4))
+  Run { gate: Shedder.new(settings), model: Model { settings }, importances, rng }
+}
+
+fn pick<T: Copy>(edit rng: random.Rng, choices: [T]) -> T { choices[rng.below(choices.size)] }
+
+// Requests gather around the cutoff and in the end groups, where the ties and the edges are.
+fn Run.draw_place(edit self) -> Place {
+  importance = pick(edit @rng, @importances)
+  match @rng.below(10) {
+    0 => exempt
+    1 => (importance, pick(edit @rng, [0, 255]))
+    2 | 3 => (importance, (@model.lowest_admitted.1 + @rng.between(-3, 2)).floor_mod(256))
+    else => (importance, @rng.below(256))
+  }
+}
+
+fn Run.draw_delay(edit self, weather: Weather) -> Int {
+  target = @gate.settings.target_delay.micros()
+  match weather {
+    :overloaded => target + @rng.below(pick(edit @rng, [10, 100_000, 3_000_000]))
+    :borderline => max(target + @rng.between(-1, 3), 0)
+    :calm | :stalled | :silent => @rng.between(0, target)
+  }
+}
+
+fn Run.interval(edit self, spell: Spell) {
+  var arrivals = if spell.weather is :silent { 0 } else { spell.arrivals }
+  var starts = if spell.weather is :stalled | :silent { 0 } else { @rng.between(1, spell.capacity) }
+  while arrivals + starts > 0 {
+    if @rng.below(arrivals + starts) < arrivals {
+      arrivals -= 1
+      place = @draw_place()
+      if spell.refuses_early and place < @model.lowest_admitted { continue }
+      expect @gate.admit(rank_of(place)) == @model.admit(place)
+    } else {
+      starts -= 1
+      micros = @draw_delay(spell.weather)
+      @gate.report_delay(micros * 1us)
+      @model.delays.push(micros)
+    }
+  }
+
+  expect @gate.end_interval() == @model.end_interval()
+  expect @gate.cutoff() == Cutoff.at(rank_of(@model.lowest_admitted))
+}
+
+test "a shedder agrees with a plain model through 60 spells of traffic" (seed: u64) {
+  var run = Run.new(seed)
+  for _ in 0..60 {
+    spell = Spell {
+      weather: pick(edit run.rng, Weather.all),
+      arrivals: run.rng.below(pick(edit run.rng, [4, 30, 120])),
+      capacity: pick(edit run.rng, [1, 10, 100]),
+      refuses_early: run.rng.chance(0.3),
+    }
+
+    for _ in 0..pick(edit run.rng, [1, 1, 1, 2, 3, 12]) { run.interval(spell) }
+  }
+}
