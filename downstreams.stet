@@ -12,8 +12,18 @@ type Report { cutoff: Cutoff, heard_at: MonotonicTime }
 // A report expires after `max_age`. Otherwise a strict cutoff could stop every call to a service,
 // and with them the responses that would say it has recovered.
 pub port type Downstreams { pub readonly max_age: Period, reports: Map<Text, Report> = Map() }
+  claim every pub method { @max_age == old @max_age }
 
-pub fn Downstreams.new(max_age: Period = 3s) -> Downstreams { Downstreams { max_age } }
+  // A cutoff is held against a service only if it was recorded for that service.
+  claim every pub method except [record] {
+    every service, report in @reports { (old @reports).get(service) == report }
+  }
+
+pub fn Downstreams.new(max_age: Period = 3s) -> Downstreams {
+  claim result.max_age == max_age and result.reports.is_empty()
+
+  Downstreams { max_age }
+}
 
 // Records the cutoff that came with a service's response, in place of its last one.
 pub fn Downstreams.record(edit self, service: Str, cutoff: Cutoff, now: MonotonicTime) {
@@ -31,6 +41,9 @@ pub fn Downstreams.record(edit self, service: Str, cutoff: Cutoff, now: Monotoni
 // A service that hasn't been heard from lately is taken to admit everything.
 pub fn Downstreams.cutoff_of(self, service: Str, now: MonotonicTime) -> Cutoff {
   claim @reports.has(service) or result == Cutoff.open()
+  claim if @reports.get(service) is some(last) {
+    result == if now - last.heard_at < @max_age { last.cutoff } else { Cutoff.open() }
+  }
 
   report = @reports.get(service) else return Cutoff.open()
   if report.is_fresh(@max_age, now) { report.cutoff } else { Cutoff.open() }
@@ -49,6 +62,13 @@ pub fn Downstreams.cutoff_for(self, services: [Str], now: MonotonicTime) -> Cuto
 
 // Frees the expired reports. Only a program whose services' names keep changing needs to call this.
 pub fn Downstreams.forget_expired(edit self, now: MonotonicTime) {
+  claim every _, report in @reports { now - report.heard_at < @max_age }
+
+  // No answer changes, now or later.
+  claim every service: Text, later: MonotonicTime {
+    later < now or @cutoff_of(service, later) == (old self).cutoff_of(service, later)
+  }
+
   @reports.retain((_, report) => report.is_fresh(@max_age, now))
 }
 

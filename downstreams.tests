@@ -29,6 +29,15 @@ test "a service that refused everyone is tried again when its report expires" {
   expect downstreams.cutoff_of("stock", now + 5s) == Cutoff.open()
 }
 
+test "a report lasts three seconds by default, from when it was last heard" {
+  now = Clock.monotonic()
+  var downstreams = Downstreams.new()
+  downstreams.record("stock", severe, now)
+  downstreams.record("stock", severe, now + 2s)
+  expect downstreams.cutoff_for(["stock"], now + 5s - 1us) == severe
+  expect downstreams.cutoff_for(["stock"], now + 5s) == Cutoff.open()
+}
+
 test "only expired reports are forgotten" {
   now = Clock.monotonic()
   var downstreams = Downstreams.new()
