@@ -28,6 +28,7 @@ pub fn Cutoff.lowest_admitted(self) -> Rank {
 
 pub fn Cutoff.admits(self, rank: Rank) -> Bool {
   claim if rank is :exempt { result }
+  claim result == not rank.is_below(@lowest_admitted())
 
   rank.position() >= @position
 }
