@@ -7,20 +7,34 @@ const tick = 10ms
 const ticks_per_second = 100
 const capacity = 1000  // Requests a second.
 
+// Who sends the requests. A hot group stands for one user who sends most of them.
+type Crowd = even | hot_group
+
 type Service {
   // Whether callers know the cutoff, so that what's below it never arrives.
   callers_refuse_early: Bool,
+  crowd: Crowd = :even,
   gate: Shedder = Shedder.new(),
   groups: Groups = Groups.new("secret"),
   queue: Deque<Moment> = Deque(),
   now: Moment = Moment.epoch(),
   rng: random.Rng = random.new(1),
+  longest_wait: Duration = 0s,
 }
 
-// A tenth of the requests are important.
+fn Service.draw_rank(edit self) -> Rank {
+  match @crowd {
+    // A tenth of the requests are important.
+    :even => {
+      importance: u8 = if @rng.below(10) == 0 { 200 } else { 10 }
+      @groups.rank(importance, "user {@rng.below(5000)}", @now)
+    }
+    :hot_group => :ordinary(10, if @rng.below(100) < 60 { 200 } else { u8(@rng.below(256)) })
+  }
+}
+
 fn Service.receive_request(edit self) {
-  importance: u8 = if @rng.below(10) == 0 { 200 } else { 10 }
-  rank = @groups.rank(importance, "user {@rng.below(5000)}", @now)
+  rank = @draw_rank()
   if @callers_refuse_early and not @gate.cutoff().admits(rank) { return }
   if @gate.admit(rank) { @queue.push_back(@now) }
 }
@@ -34,6 +48,7 @@ fn Service.run(edit self, seconds: Size, rate: Size) -> List<Traffic> {
       for _ in 0..capacity / ticks_per_second {
         queued_at = @queue.pop_front() else break
         @gate.report_delay(@now - queued_at)
+        @longest_wait = max(@longest_wait, @now - queued_at)
       }
 
       @now += tick
@@ -51,16 +66,43 @@ test "a service with room to spare refuses nobody" {
 }
 
 test "under lasting overload, the queue stays short and the service stays busy" {
-  var service = Service { callers_refuse_early: each(false, true) }
-  rate = each(1200, 2000, 5000)
+  var service = Service { callers_refuse_early: each(false, true), rng: random.new(each(1, 2, 3)) }
+  rate = each(1200, 2000, 3000, 5000)
   _ = service.run(45, rate)
+  service.longest_wait = 0s
   settled = service.run(30, rate)
+  expect service.longest_wait < 250ms
   expect settled.all(traffic => traffic.delay is some(delay) and delay < 250ms)
   expect settled.sum(traffic => traffic.started) >= 30 * capacity * 95 / 100
 }
 
-test "under lasting overload, nearly every user gets the same answer throughout" {
+test "a sudden overload builds a backlog before the cutoff catches up" {
   var service = Service { callers_refuse_early: each(false, true) }
+  (rate, low, high) = each((2000, 900ms, 1.1s), (5000, 5s, 6s))
+  _ = service.run(15, rate)
+  expect low <= service.longest_wait <= high
+}
+
+// This is a limit of the design. The hot group alone is more than the service can take, and a
+// cutoff can't split a group, so it's let in and shed by turns.
+test "a hot group leaves the service partly idle, and gets in one interval in three" {
+  var service = Service { callers_refuse_early: each(false, true), crowd: :hot_group }
+  _ = service.run(45, rate: 2000)
+  service.longest_wait = 0s
+  var started = 0, hot_turns = 0
+  for _ in 0..30 {
+    expect service.gate.cutoff().admits(:ordinary(10, 201))
+    hot_turns += Int(service.gate.cutoff().admits(:ordinary(10, 200)))
+    started += service.run(1, rate: 2000)[0].started
+  }
+
+  expect hot_turns == 10
+  expect 57 <= 100 * started / (30 * capacity) <= 59
+  expect service.longest_wait < 500ms
+}
+
+test "under lasting overload, nearly every user gets the same answer throughout" {
+  var service = Service { callers_refuse_early: each(false, true), rng: random.new(each(1, 2, 3)) }
   _ = service.run(30, rate: 2000)
   var strictest = service.gate.cutoff(), loosest = strictest
   for _ in 0..60 {
