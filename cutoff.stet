@@ -28,7 +28,6 @@ pub fn Cutoff.lowest_admitted(self) -> Rank {
 
 pub fn Cutoff.admits(self, rank: Rank) -> Bool {
   claim if rank is :exempt { result }
-  claim result == not rank.is_below(@lowest_admitted())
 
   rank.position() >= @position
 }
@@ -60,4 +59,8 @@ pub proof fn lower_ranks_are_refused_first(cutoff: Cutoff, lower: Rank, higher: 
   require lower.is_below(higher)
 
   claim if cutoff.admits(lower) { cutoff.admits(higher) }
+}
+
+pub proof fn only_ranks_below_the_cutoff_are_refused(cutoff: Cutoff, rank: Rank) {
+  claim cutoff.admits(rank) == not rank.is_below(cutoff.lowest_admitted())
 }
