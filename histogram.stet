@@ -73,12 +73,6 @@ internal proof fn Histogram.groups_only_grow(self, earlier: Histogram, cutoff: C
   claim @groups_refused(top) - @groups_refused(cutoff)
     >= earlier.groups_refused(top) - earlier.groups_refused(cutoff)
 
-  prove every position in 0..exempt_position {
-    @is_in_use[position / group_count] or not earlier.is_in_use[position / group_count]
-  } by {
-    prove @has_seen(u8(position / group_count)) or not earlier.has_seen(u8(position / group_count))
-  }
-
   prove range_list(cutoff.position, exempt_position)
       .count(position => @is_in_use[position / group_count])
     >= range_list(cutoff.position, exempt_position)
