@@ -41,11 +41,14 @@ pub port type Shedder {
   // The most requests that started in an interval of the latest overload. Its last interval alone
   // would be too low, since the queue may have run dry partway through.
   known_capacity: Size = 0,
+
+  // recovery.stet uses this to bound the time that it takes for everyone to get back in.
   calm_run: ProofOnly<CalmRun> = proof_only(CalmRun {}),
 }
   claim 0 <= @calm_run.roomy <= @calm_run.intervals and @stride > min(@calm_run.intervals, 255)
   claim @is_recovering_on_time()
-  claim every pub method except [end_interval] { @calm_run == old @calm_run }
+
+  // Each field changes only in the methods that claim how it does.
   claim every pub method except [end_interval] { @current == old @current }
   claim every pub method except [admit, end_interval] { identical(@arrivals, old @arrivals) }
   claim every pub method except [report_delay, end_interval] {
@@ -55,6 +58,7 @@ pub port type Shedder {
     @stride == old @stride
       and @is_in_overload == old @is_in_overload
       and @known_capacity == old @known_capacity
+      and @calm_run == old @calm_run
   }
   claim every pub method { @settings == old @settings }
 
@@ -111,6 +115,7 @@ pub fn Shedder.end_interval(edit self) -> Traffic {
   spec before = old @current
   spec arrivals = old @arrivals
 
+  claim terminates
   claim result.arrived == arrivals.total
   claim result.admitted == arrivals.total - arrivals.refusals(before)
   claim result.started == old @started
@@ -158,6 +163,7 @@ pub fn Shedder.end_interval(edit self) -> Traffic {
     @arrivals.has_seen(importance) == arrivals.has_seen(importance)
   }
 
+  // A new overload replaces the known capacity, and one that goes on can only raise it.
   claim @is_in_overload == match @settings.load(result) {
     :overloaded => true
     :calm => false
