@@ -33,6 +33,7 @@ fn main() {
 - **Report every request that starts,** not a sample. The number of reports is taken as the service's capacity.
 - **Call `end_interval` on a steady timer.** An interval should hold a few hundred requests, which is often a second. It returns the interval's counts and mean delay, for your metrics.
 - **Keep a limit on your queue.** The cutoff moves only between intervals, and stays put while no work starts at all.
+- **Limit each user's rate first.** A cutoff can't split a group, so one user who sends more than the service can take is let in and shed by turns.
 - To share a shedder among tasks or cores, declare `locked port Gate = Shedder`, as the demo does.
 
 `Shedder.new` takes optional `Settings`:
@@ -68,17 +69,64 @@ Make this check before your own `admit`, so that doomed work isn't counted as yo
 
 ## What's proved
 
+An interval is *overloaded* if its mean delay is above the target, *stalled* if it admitted requests but none started, and otherwise *calm*. The *known capacity* is the most requests that started in one interval of the latest overload.
+
+**Ranks**
 - Under one cutoff, a request is never refused while a lower-ranked one is admitted. Only `end_interval` changes a shedder's cutoff.
 - An exempt request always passes.
-- A user's group stays the same until `next_reshuffle`.
+- `rank` gives the importance that you passed, and the user's group. That stays the same from one multiple of the period since 1970 to the next, and `next_reshuffle` returns that next one, unless it's past the end of `Moment`'s range.
+
+**Intervals**
+- `end_interval` acts on, and returns, exactly the arrivals and the delays that were reported since the last one. Their mean is rounded down to a microsecond, and their total stops at about 36,000 years.
+- A stalled interval keeps the cutoff and the known capacity.
+
+**Shedding**
 - An overloaded interval never loosens the cutoff.
-- It moves the cutoff to the nearest one that would have shed the needed amount of that interval's arrivals, or else all that weren't exempt. That amount covers what was admitted beyond what started, up to `max_shed_percent`, and never aims below half of what started. Groups are shed whole, so the last one can overshoot it.
-- A calm interval always loosens a cutoff that isn't fully open.
-- A combined cutoff refuses a request exactly when one of its services' cutoffs does, and a recorded cutoff stops counting at `max_age`.
-- Nothing panics on arguments that fit their types, short of 2^56 requests in one interval. The types' ranges, such as that a delay isn't negative, are checked at run time where your code doesn't prove them.
+- It moves the cutoff to the nearest one that would have shed the needed amount of that interval's arrivals, or else all that weren't exempt. Groups are shed whole, so the last one can overshoot that amount, and `max_shed_percent` too.
+- The needed amount brings what's admitted down to what started, less a share for the backlog. That share is the delay above the target divided by `drain_time`, and at most half. The amount is limited to `max_shed_percent` of what was admitted, rounded up.
+
+**Recovery**
+- A calm interval lets in as many groups as its two limits allow, and no more. Only the groups of importances that have ever arrived count.
+  - Its *stride* limits the groups. That's 1 after an overload. It then grows by 1 with each calm interval, or doubles while over a tenth of the known capacity is unused, up to 256.
+  - Its *room* limits that interval's arrivals in those groups, though one group always gets in. It's `growth_percent` of what was admitted, or half of the unused capacity if that's more.
+- Whatever the traffic, everyone is back after this many calm intervals with no overloaded one among them. An interval is *roomy* if the arrivals within its stride fit its room. That's always so if it refused nobody, as when callers refuse early.
+
+  | Importances that have ever arrived | Roomy calm intervals | Or any calm intervals |
+  |-|-|-|
+  | 1 | 23 | 256 |
+  | Up to 8 | 64 | 2,048 |
+  | n, from 1 to 256 | 128 + n, so at most 384 | 256 × n |
+
+**Refusing early**
+- A combined cutoff refuses a request exactly when one of its services' cutoffs does.
+- A service's cutoff is the last one that was recorded for it, until that's `max_age` old. Otherwise it's open. `forget_expired` frees all the expired reports, and changes no answer from then on.
+
+**Panics**
+- Nothing panics on arguments that fit their types, short of 2^56 requests in one interval.
+
+**Where the proofs stop.** They're about one interval's counts, and don't say that the next interval's traffic will be like them, that the delay will fall, or that calm intervals will come. They take it on trust that you report every request that starts, pass the right time and user, and record each cutoff under the right service.
+
+## What's checked at run time
+
+The types' ranges, such as that a delay isn't negative, are checked wherever your code doesn't prove them. A value that's out of range panics.
 
 ## What's only tested
 
-Adding up the reported delays, the exact share that's shed for the backlog, how far a calm interval loosens, the reshuffle's timetable, the evenness of the groups, the text form, `forget_expired`, and sharing among cores.
+- The hash: that groups are even, differ from one period or secret to the next, and are the same in every release.
+- The text form. Every rank is read back from its text.
+- Sharing among cores, and the defaults of the settings.
+- How long steady traffic takes to get back in, when its refused requests keep arriving. From a cutoff that refuses all of 700 requests an interval, it's 9, 24 and 264 intervals for 1, 16 and 256 importances if the known capacity is 1,000. If that's only 1, it's 84, 107 and 286.
+- How the cutoff settles, which is described below.
 
-In a simulated queue at 1.2 to 5 times its capacity, the service settles at over 95% busy with delays under 250ms, whether or not its callers refuse early. At twice its capacity, over 85% of users get the same answer for a whole minute.
+As a check on the claims themselves, a shedder is compared with a plain model over drawn runs of about 200 intervals, with drawn settings.
+
+### In a simulated queue
+
+The service starts 1,000 requests a second from a queue with no limit. It has one-second intervals and the default settings, and the rate of arrivals is steady. These figures hold whether or not its callers refuse early. They're measurements of this setup, and not guarantees.
+
+**With the load spread evenly** over 5,000 users and two importances:
+- At 1.2, 2, 3 and 5 times its capacity, the first 45 intervals are left to settle. Over the next 30, it averages at least 95% busy. Each interval's mean delay is under 250ms, and so is each request's.
+- Before it settles, the longest wait is about 1s at twice its capacity, and 5 to 6s at five times.
+- At twice its capacity, after 30 intervals, at least 85% of users get the same answer for a whole minute that has no reshuffle.
+
+**With one hot group, it doesn't settle.** At twice its capacity, with one importance and 60% of the requests in group 200, the same 30 intervals look very different. That group gets in for one in three. The service averages about 58% busy, and waits stay under 500ms. The groups above it are admitted throughout.
