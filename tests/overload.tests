@@ -7,8 +7,9 @@ const tick = 10ms
 const ticks_per_second = 100
 const capacity = 1000  // Requests a second.
 
-// Who sends the requests. A hot group stands for one user who sends most of them.
-type Crowd = even | hot_group
+// Who sends the requests. A hot group stands for one user who sends most of them. A mix gives
+// the weight of each importance from 0 up, which is spread evenly over its groups.
+type Crowd = even | hot_group | mix(List<F64>)
 
 type Service {
   // Whether callers know the cutoff, so that what's below it never arrives.
@@ -30,6 +31,10 @@ fn Service.draw_rank(edit self) -> Rank {
       @groups.rank(importance, "user {@rng.below(5000)}", @now)
     }
     :hot_group => :ordinary(10, if @rng.below(100) < 60 { 200 } else { u8(@rng.below(256)) })
+    :mix(weights) => {
+      importance = @rng.weighted(weights) else panic("a mix has some weight")
+      :ordinary(u8(importance), u8(@rng.below(256)))
+    }
   }
 }
 
@@ -81,6 +86,20 @@ test "a sudden overload builds a backlog before the cutoff catches up" {
   (rate, low, high) = each((2000, 900ms, 1.1s), (5000, 5s, 6s))
   _ = service.run(15, rate)
   expect low <= service.longest_wait <= high
+}
+
+test "a quiet importance above a busy one doesn't keep the cutoff from settling" {
+  var service = Service { callers_refuse_early: each(false, true), crowd: :mix([80.0, 1.0, 20.0]) }
+  _ = service.run(45, rate: 3000)
+  service.longest_wait = 0s
+  var started = 0
+  for _ in 0..30 {
+    expect service.gate.cutoff().admits(:ordinary(1, 0))
+    started += service.run(1, rate: 3000)[0].started
+  }
+
+  expect service.longest_wait < 250ms
+  expect started >= 30 * capacity * 95 / 100
 }
 
 // This is a limit of the design. The hot group alone is more than the service can take, and a
