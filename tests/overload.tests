@@ -102,6 +102,29 @@ test "a quiet importance above a busy one doesn't keep the cutoff from settling"
   expect started >= 30 * capacity * 95 / 100
 }
 
+// Draws a few importances that together take 50 to 80% of the capacity, above one that takes the
+// total to between 2 and 6 times it. Their sizes differ by up to a thousandfold.
+fn draw_rates(edit rng: random.Rng) -> List<F64> {
+  weights = List.filled_by(rng.between(1, 4), _ => 1000.0.pow(rng.float()))
+  fitting = F64(rng.between(500, 800))
+  [F64(rng.between(2000, 6000)) - fitting] + weights.map(weight => fitting * weight / weights.sum())
+}
+
+test "under any steady mix, the cutoff settles below the importances that fit" (seed: u64) {
+  var rng = random.new(seed)
+  rates = draw_rates(edit rng)
+  rate = rates.sum().to_int() else panic("the rates are finite")
+  var service = Service { callers_refuse_early: rng.chance(0.75), crowd: :mix(rates), rng }
+  _ = service.run(75, rate)
+  service.longest_wait = 0s
+  for _ in 0..25 {
+    expect service.gate.cutoff().admits(:ordinary(1, 0))
+    _ = service.run(1, rate)
+  }
+
+  expect service.longest_wait < 500ms
+}
+
 // This is a limit of the design. The hot group alone is more than the service can take, and a
 // cutoff can't split a group, so it's let in and shed by turns.
 test "a hot group leaves the service partly idle, and gets in one interval in three" {
