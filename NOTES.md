@@ -13,6 +13,7 @@
 5. Overload moves the cutoff far enough to shed the needed amount, and no further.
 6. Work is refused early only if a service that it needs said that it would refuse it.
 7. Once the overload is over, everyone gets back in.
+8. A group isn't taken to be empty just because its callers refuse early.
 
 ## Other rules
 - Everyone is reshuffled at once, at each multiple of the period since 1970. A task that spans a reshuffle keeps its place only if it keeps its rank.
@@ -20,4 +21,5 @@
 - The same secret, period and user give the same group in every release.
 - Exempt requests count as load, so enough of them push out everything else.
 - An overload lasts until the next calm interval, and a stall neither starts nor ends one. So an overload that follows a calm interval and then a stall has its own known capacity.
+- A refused group's last size is kept however long it's refused, and across a reshuffle. An importance that grew while its callers refused it early can flood the service once, before its new size is known.
 - An importance that has arrived once counts toward the recovery for the shedder's whole life. Those that never have don't slow it, so their numbering may have gaps.

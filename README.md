@@ -88,8 +88,9 @@ An interval is *overloaded* if its mean delay is above the target, *stalled* if 
 **Recovery**
 - A calm interval lets in as many groups as its two limits allow, and no more. Only the groups of importances that have ever arrived count.
   - Its *stride* limits the groups. That's 1 after an overload. It then grows by 1 with each calm interval, or doubles while over a tenth of the known capacity is unused, up to 256.
-  - Its *room* limits that interval's arrivals in those groups, though one group always gets in. It's `growth_percent` of what was admitted, or half of the unused capacity if that's more.
-- Whatever the traffic, everyone is back after this many calm intervals with no overloaded one among them. An interval is *roomy* if the arrivals within its stride fit its room. That's always so if it refused nobody, as when callers refuse early.
+  - Its *room* limits the requests that it expects from those groups, though one group always gets in. It's `growth_percent` of what was admitted, or half of the unused capacity if that's more.
+  - It expects at least a group's arrivals in that interval, and at most those or its *last size*, which is its arrivals in the last interval that admitted it. Below the importance that's next in line, it always expects the larger, so callers who refuse early can't hide a busy importance.
+- Whatever the traffic, everyone is back after this many calm intervals with no overloaded one among them. An interval is *roomy* if what it expects from the groups within its stride fits its room.
 
   | Importances that have ever arrived | Roomy calm intervals | Or any calm intervals |
   |-|-|-|
@@ -115,7 +116,8 @@ The types' ranges, such as that a delay isn't negative, are checked wherever you
 - The hash: that groups are even, differ from one period or secret to the next, and are the same in every release.
 - The text form. Every rank is read back from its text.
 - Sharing among cores, and the defaults of the settings.
-- How long steady traffic takes to get back in, when its refused requests keep arriving. From a cutoff that refuses all of 700 requests an interval, it's 9, 24 and 264 intervals for 1, 16 and 256 importances if the known capacity is 1,000. If that's only 1, it's 84, 107 and 286.
+- That last sizes, which may be out of date, never stop the importance that's next in line from doubling the groups that it has in. So a rush that's over costs a service with room to spare up to 9 intervals for each importance. Three that each sent 1.7 times its capacity are back in 13 intervals, or in 23 if each sent 50 times.
+- How long steady traffic takes to get back in, when its refused requests keep arriving. From a cutoff that refuses all of 700 requests an interval, it's 9, 24 and 264 intervals for 1, 16 and 256 importances if the known capacity is 1,000. If that's only 1, it's 84, 107 and 291.
 - How the cutoff settles, which is described below.
 
 As a check on the claims themselves, a shedder is compared with a plain model over drawn runs of about 200 intervals, with drawn settings.
@@ -128,5 +130,7 @@ The service starts 1,000 requests a second from a queue with no limit. It has on
 - At 1.2, 2, 3 and 5 times its capacity, the first 45 intervals are left to settle. Over the next 30, it averages at least 95% busy. Each interval's mean delay is under 250ms, and so is each request's.
 - Before it settles, the longest wait is about 1s at twice its capacity, and 5 to 6s at five times.
 - At twice its capacity, after 30 intervals, at least 85% of users get the same answer for a whole minute that has no reshuffle.
+
+**With two to five importances of very different sizes,** drawn so that the total is 2 to 6 times its capacity and all but the lowest fit in 50 to 80% of it, the first 75 intervals are left to settle. Over the next 25, only the lowest is refused, and waits stay under 500ms.
 
 **With one hot group, it doesn't settle.** At twice its capacity, with one importance and 60% of the requests in group 200, the same 30 intervals look very different. That group gets in for one in three. The service averages about 58% busy, and waits stay under 500ms. The groups above it are admitted throughout.

@@ -14,18 +14,28 @@ internal type Histogram {
   // This includes the exempt arrivals.
   pub readonly total: Size = 0,
 
+  // Each group's arrivals in the last earlier interval that admitted it, by position.
+  last_sizes: List<Size> = [],
+
   // Whether each importance has ever arrived, in this interval or an earlier one.
   is_in_use: [Bool; importance_count] = [false; importance_count],
 }
   claim @counts.size <= exempt_position and @counts.sum() <= @total
   claim every position, count in @counts { count == 0 or @is_in_use[position / group_count] }
+  claim @last_sizes.size <= exempt_position
+  claim every position, size in @last_sizes { size == 0 or @is_in_use[position / group_count] }
 
 internal fn Histogram.new() -> Histogram {
   claim result.total == 0
   claim every importance: Importance { not result.has_seen(importance) }
+  claim every position: Position { result.last_size_at(position) == 0 }
 
   Histogram {}
 }
+
+internal fn Histogram.count_at(self, position: Int) -> Size { @counts.get(position) else 0 }
+
+internal fn Histogram.last_size_at(self, position: Int) -> Size { @last_sizes.get(position) else 0 }
 
 // How many of the arrivals a cutoff refuses.
 internal spec fn Histogram.refusals(self, cutoff: Cutoff) -> Int {
@@ -81,6 +91,7 @@ internal proof fn Histogram.groups_only_grow(self, earlier: Histogram, cutoff: C
 
 internal fn Histogram.record(edit self, rank: Rank) {
   claim @total == old @total + 1
+  claim every position: Position { @last_size_at(position) == (old self).last_size_at(position) }
   claim every cutoff: Cutoff {
     @refusals(cutoff) == (old self).refusals(cutoff) + Int(not cutoff.admits(rank))
   }
@@ -97,11 +108,27 @@ internal fn Histogram.record(edit self, rank: Rank) {
   @counts[rank.position()] += 1
 }
 
-internal fn Histogram.clear(edit self) {
+// Starts a new interval, after one that ran under `cutoff`.
+internal fn Histogram.roll_over(edit self, cutoff: Cutoff) {
   claim @total == 0 and @is_in_use == old @is_in_use
+  claim @remembers(old self, cutoff)
 
+  @last_sizes.grow_to(@counts.size, 0)
+  for position in cutoff.position..@last_sizes.size { @last_sizes[position] = @count_at(position) }
   @counts.clear()
   @total = 0
+}
+
+// Whether it has the size of each group that a cutoff admitted, and keeps those of the others.
+internal spec fn Histogram.remembers(self, earlier: Histogram, cutoff: Cutoff) -> Bool {
+  every position: Position {
+    @last_size_at(position)
+      == if position < cutoff.position {
+        earlier.last_size_at(position)
+      } else {
+        earlier.count_at(position)
+      }
+  }
 }
 
 internal fn Histogram.refused_by(self, cutoff: Cutoff) -> Size {
@@ -142,7 +169,45 @@ internal fn Histogram.tighten(self, cutoff: Cutoff, needed: Size) -> Cutoff {
   Cutoff { position }
 }
 
-// Whether a move lets in at most `stride` groups, and either just one or at most `room` arrivals.
+// How many requests to expect from a refused group, if it's let in.
+//
+// Once callers refuse work early, the groups below the cutoff look empty, so each is taken to be at
+// least as large as when it was last admitted. That's out of date if the rush is over, so the
+// nearest groups go by their counts alone. Those are of the importance that's next in line, and one
+// more than it already has in, so a wrong guess only about doubles its load.
+fn Histogram.expected_at(self, position: Position, cutoff: Cutoff) -> Size {
+  claim @count_at(position) <= result <= max(@count_at(position), @last_size_at(position))
+
+  // Early refusal can't hide the size of an importance below the one that's next in line.
+  claim if position / group_count < (cutoff.position - 1) / group_count {
+    result >= @last_size_at(position)
+  }
+
+  top = cutoff.position.round_up(group_count)
+  groups_in = top - cutoff.position
+  is_near = position >= top - group_count and cutoff.position - position <= groups_in + 1
+  if is_near { @count_at(position) } else { max(@count_at(position), @last_size_at(position)) }
+}
+
+// How many more requests to expect after a move.
+spec fn Histogram.newcomers(self, from: Cutoff, to: Cutoff) -> Int {
+  claim result >= 0 and result >= @refusals(from) - @refusals(to)
+  decreases from.position - to.position
+
+  if to.position >= from.position { return 0 }
+  @expected_at(to.position, from) + @newcomers(from, Cutoff { position: to.position + 1 })
+}
+
+proof fn Histogram.longer_moves_let_in_more(self, from: Cutoff, to: Cutoff, further: Cutoff) {
+  claim if further.position <= to.position { @newcomers(from, further) >= @newcomers(from, to) }
+  decreases to.position - further.position
+
+  if further.position < to.position {
+    @longer_moves_let_in_more(from, to, Cutoff { position: further.position + 1 })
+  }
+}
+
+// Whether a move lets in at most `stride` groups, and either just one or at most `room` requests.
 internal spec fn Histogram.is_within_limits(
   self,
   room: Int,
@@ -151,7 +216,7 @@ internal spec fn Histogram.is_within_limits(
   to: Cutoff,
 ) -> Bool {
   groups = @groups_refused(from) - @groups_refused(to)
-  groups <= stride and (groups <= 1 or @refusals(from) - @refusals(to) <= room)
+  groups <= stride and (groups <= 1 or @newcomers(from, to) <= room)
 }
 
 // Whether a move loosens within those limits, and no longer move does.
@@ -169,21 +234,20 @@ internal spec fn Histogram.is_furthest_within_limits(
     }
 }
 
-// Whether the `stride` groups below a cutoff hold at most `room` arrivals.
+// Whether the `stride` groups below a cutoff are expected to send at most `room` requests.
 internal spec fn Histogram.has_room_for_stride(self, room: Int, stride: Int, from: Cutoff) -> Bool {
   every to: Cutoff {
-    if @groups_refused(from) - @groups_refused(to) <= stride {
-      @refusals(from) - @refusals(to) <= room
+    if to.position <= from.position and @groups_refused(from) - @groups_refused(to) <= stride {
+      @newcomers(from, to) <= room
     }
   }
 }
 
 // Lowers a cutoff by at least one group and at most `stride`. Past the first group, it stops before
-// it would let in more than `room` of the arrivals.
+// it would expect more than `room` new requests.
 //
-// The counts alone can't be trusted here. Once callers refuse work early, the groups below the
-// cutoff look empty, and letting them all in would flood the service. Importances that have never
-// arrived don't use up the stride, so gaps in the caller's numbering don't slow the recovery.
+// The stride limits the harm of expecting too few. Importances that have never arrived don't use it
+// up, so gaps in the caller's numbering don't slow the recovery.
 internal fn Histogram.loosen(self, cutoff: Cutoff, room: Size, stride: Stride) -> Cutoff {
   claim result.position < cutoff.position or result == Cutoff.open()
   claim @is_furthest_within_limits(room, stride, from: cutoff, to: result)
@@ -199,15 +263,24 @@ internal fn Histogram.loosen(self, cutoff: Cutoff, room: Size, stride: Stride) -
   var position = cutoff.position, groups_opened = 0, room_left: Int = room
   while position > 0 {
     invariant groups_opened == @groups_refused(cutoff) - @groups_refused(Cutoff { position })
-    invariant room - room_left == @refusals(cutoff) - @refusals(Cutoff { position })
+    invariant room - room_left == @newcomers(cutoff, Cutoff { position })
     invariant groups_opened <= stride and (groups_opened <= 1 or room_left >= 0)
 
     next = position - 1
     if @is_in_use[next / group_count] {
       if groups_opened == stride { break }
-      arrivals = if next < @counts.size { @counts[next] } else { 0 }
-      if groups_opened > 0 and arrivals > room_left { break }
-      room_left -= arrivals
+      expected = @expected_at(next, cutoff)
+      if groups_opened > 0 and expected > room_left {
+        prove every further: Cutoff {
+          if further.position <= next { @newcomers(cutoff, further) > room }
+        } by {
+          @longer_moves_let_in_more(cutoff, Cutoff { position: next }, further)
+        }
+
+        break
+      }
+
+      room_left -= expected
       groups_opened += 1
     }
 

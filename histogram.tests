@@ -30,9 +30,9 @@ test "the highest ordinary rank can be shed" {
   expect histogram_of([:ordinary(255, 255)]).tighten(Cutoff.open(), 1) == Cutoff.at(:exempt)
 }
 
-test "clearing forgets the arrivals" {
+test "a new interval starts with no arrivals" {
   var histogram = histogram_of([:ordinary(1, 1), :exempt])
-  histogram.clear()
+  histogram.roll_over(Cutoff.open())
   expect histogram.total == 0 and histogram.refused_by(Cutoff.at(:exempt)) == 0
 }
 
@@ -55,8 +55,36 @@ test "groups that look empty are opened a stride at a time" {
 
 test "loosening skips unused importances, but not one that has only gone quiet" {
   var histogram = histogram_of([:ordinary(10, 0)])
-  histogram.clear()
+  histogram.roll_over(Cutoff.open())
   histogram.record(:ordinary(200, 50))
   expect histogram.loosen(cutoff_at(200, 1), room: 1000, stride: 3) == cutoff_at(10, 254)
   expect histogram.loosen(cutoff_at(10, 1), room: 0, stride: 1) == Cutoff.open()
+}
+
+// Five requests came from each group of importance 0, and now callers refuse them early.
+fn histogram_after_rush() -> Histogram {
+  var histogram = histogram_of(List.filled_by(5 * 256, n => Rank.ordinary(0, u8(n % 256))))
+  histogram.roll_over(Cutoff.open())
+  histogram.record(:ordinary(1, 100))
+  histogram.roll_over(cutoff_at(1, 0))
+  histogram
+}
+
+test "the groups of a lower importance are taken to be as large as when they were last in" {
+  histogram = histogram_after_rush()
+  expect histogram.loosen(cutoff_at(1, 10), room: 50, stride: 256) == cutoff_at(0, 246)
+  expect histogram.loosen(cutoff_at(1, 10), room: 4, stride: 256) == cutoff_at(1, 0)
+}
+
+test "however large they were, an importance can double the groups that it has in" {
+  histogram = histogram_after_rush()
+  expect histogram.loosen(cutoff_at(1, 0), room: 0, stride: 256) == cutoff_at(0, 255)
+  expect histogram.loosen(cutoff_at(0, 246), room: 0, stride: 256) == cutoff_at(0, 235)
+  expect histogram.loosen(cutoff_at(0, 246), room: 10, stride: 256) == cutoff_at(0, 233)
+}
+
+test "a group's size is replaced once it's admitted again, even if it sends nothing" {
+  var histogram = histogram_after_rush()
+  histogram.roll_over(cutoff_at(0, 100))
+  expect histogram.loosen(cutoff_at(1, 0), room: 0, stride: 256) == cutoff_at(0, 100)
 }

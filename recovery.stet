@@ -6,7 +6,7 @@ part of shedder
 spec data CalmRun {
   intervals: Int = 0,
 
-  // Those of them that had room for the arrivals in all of the groups that their stride reached.
+  // Those of them that had room for all that they expected from the groups within their stride.
   roomy: Int = 0,
 }
 

@@ -11,7 +11,7 @@ import ./cutoff as cutoffs
 import ./groups
 import ./histogram { Histogram, Stride }
 import ./policy
-import ./rank as ranks
+import ./rank as ranks { Position }
 
 pub type Importance = ranks.Importance
 pub type Group = ranks.Group
@@ -72,6 +72,7 @@ pub fn Shedder.new(settings: Settings = Settings {}) -> Shedder {
   claim result.settings == settings and result.is_interval_empty()
   claim not result.is_in_overload and result.known_capacity == 0
   claim every importance: Importance { not result.arrivals.has_seen(importance) }
+  claim every position: Position { result.arrivals.last_size_at(position) == 0 }
 
   Shedder { settings }
 }
@@ -91,6 +92,10 @@ pub fn Shedder.admit(edit self, rank: Rank) -> Bool {
   claim every importance: Importance {
     @arrivals.has_seen(importance)
       == ((old @arrivals).has_seen(importance) or (rank is :ordinary(own, _) and own == importance))
+  }
+
+  claim every position: Position {
+    @arrivals.last_size_at(position) == (old @arrivals).last_size_at(position)
   }
 
   @arrivals.record(rank)
@@ -126,7 +131,7 @@ pub fn Shedder.end_interval(edit self) -> Traffic {
     0 <= (old @total_delay).micros() - mean.micros() * result.started < result.started
   }
 
-  claim @is_interval_empty()
+  claim @is_interval_empty() and @arrivals.remembers(arrivals, before)
   claim if @settings.load(result) is :stalled { @cutoff() == before }
 
   // Overload never lets in a request that was being refused.
@@ -176,8 +181,7 @@ pub fn Shedder.end_interval(edit self) -> Traffic {
     :calm | :stalled => old @known_capacity
   }
 
-  // Every calm interval counts toward recovery. One that refused nobody is roomy, as is the case
-  // when callers refuse early.
+  // Every calm interval counts toward recovery.
   claim match @settings.load(result) {
     :overloaded => @calm_run == CalmRun {}
     :calm => @calm_run == (old @calm_run).extended(
@@ -190,11 +194,8 @@ pub fn Shedder.end_interval(edit self) -> Traffic {
     :stalled => @calm_run == old @calm_run
   }
 
-  claim if @settings.load(result) is :calm and result.admitted == result.arrived {
-    @calm_run.roomy == (old @calm_run).roomy + 1
-  }
-
   traffic = @traffic()
+  cutoff_in_force = @current
   match @settings.load(traffic) {
     :overloaded => {
       @current = @arrivals.tighten(@current, @settings.amount_to_shed(traffic))
@@ -218,7 +219,7 @@ pub fn Shedder.end_interval(edit self) -> Traffic {
     :stalled => {}
   }
 
-  @arrivals.clear()
+  @arrivals.roll_over(cutoff_in_force)
   @started = 0
   @total_delay = 0s
   traffic

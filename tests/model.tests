@@ -25,6 +25,9 @@ type Model {
   delays: List<Int> = [],
   importances: Set<Int> = Set(),
 
+  // The arrivals of each group from the last interval that admitted it.
+  last_admitted: List<Place> = [],
+
   // How many requests started in each interval of the latest overload.
   latest_overload: List<Int> = [],
   calm_intervals: Int = 0,
@@ -38,7 +41,8 @@ fn Model.admit(edit self, place: Place) -> Bool {
 }
 
 fn Model.end_interval(edit self) -> Traffic {
-  admitted = @arrivals.count(place => place >= @lowest_admitted)
+  cutoff = @lowest_admitted
+  admitted = @arrivals.count(place => place >= cutoff)
   started = @delays.size
   delay: Duration? = if started == 0 { none } else { @delays.sum() / started * 1us }
   if delay is some(mean) and mean > @settings.target_delay {
@@ -48,6 +52,8 @@ fn Model.end_interval(edit self) -> Traffic {
   }
 
   traffic = Traffic { arrived: @arrivals.size, admitted, started, delay }
+  @last_admitted.retain(place => place < cutoff)
+  @last_admitted.extend(@arrivals.filter(place => place >= cutoff))
   @arrivals.clear()
   @delays.clear()
   traffic
@@ -84,16 +90,27 @@ fn Model.let_back_in(edit self, admitted: Int) {
     }
   }
 
-  refused = @arrivals.filter(place => place < @lowest_admitted)
+  var expected = 0
   for turn in 0..@stride {
     next = line.last() else break
-    if turn > 0 and refused.count(place => place >= next) > room { break }
+    arrived = @arrivals.count(place => place == next)
+    last_size = @last_admitted.count(place => place == next)
+    expected += if @is_near(next) { arrived } else { max(arrived, last_size) }
+    if turn > 0 and expected > room { break }
     _ = line.pop()
   }
 
   @lowest_admitted = if line.last() is some(next) { just_above(next) } else { lowest }
   @calm_intervals += 1
   @stride = min(if unused * 10 > capacity { @stride * 2 } else { @stride + 1 }, 256)
+}
+
+// Whether letting in a refused group would at most double, plus one, the groups that are in of the
+// importance just below the cutoff.
+fn Model.is_near(self, place: Place) -> Bool {
+  (importance, group) = @lowest_admitted
+  if group == 0 { return place == (importance - 1, 255) }
+  place.0 == importance and 256 - place.1 <= 2 * (256 - group) + 1
 }
 
 type Weather = overloaded | borderline | calm | stalled | silent

@@ -16,9 +16,14 @@ fn run_calm_interval(edit gate: Shedder, ranks: [Rank]) {
   _ = gate.end_interval()
 }
 
-fn after_total_overload(importances: [Importance], capacity: Size) -> Shedder {
+// Each importance sent one request from its top group, and `rush` more that were spread evenly.
+fn after_total_overload(importances: [Importance], capacity: Size, rush: Size = 0) -> Shedder {
   var gate = Shedder.new(Settings { max_shed_percent: 100 })
-  for importance in importances { _ = gate.admit(:ordinary(importance, 255)) }
+  for importance in importances {
+    _ = gate.admit(:ordinary(importance, 255))
+    for n in 0..rush { _ = gate.admit(:ordinary(importance, u8(n % 256))) }
+  }
+
   for _ in 0..capacity {
     _ = gate.admit(:exempt)
     gate.report_delay(1s)
@@ -41,11 +46,18 @@ fn intervals_to_recover(take gate: Shedder, arrivals: fn(Cutoff) -> List<Rank>) 
   intervals
 }
 
-// The one exempt request uses all of the capacity, so the stride never doubles.
+// The exempt requests use all of the capacity, so the stride never doubles. They leave room for the
+// one request that each importance sent.
 test "a busy service whose callers refuse early takes just as long as the proved bound" {
   (count, bound) = each((1, 23), (8, 64), (128, 256), (256, 384))
+  gate = after_total_overload(importances(count), capacity: 20)
+  expect intervals_to_recover(gate, _ => List.filled(20, Rank.exempt)) == bound
+}
+
+test "with no room for what an importance sent before, it starts back with one group" {
+  (count, expected) = each((1, 23), (8, 66), (256, 421))
   gate = after_total_overload(importances(count), capacity: 1)
-  expect intervals_to_recover(gate, _ => [:exempt]) == bound
+  expect intervals_to_recover(gate, _ => [:exempt]) == expected
 }
 
 // The first nine intervals open 1 + 2 + 4 + … + 256 groups, and each later one opens 256.
@@ -75,10 +87,20 @@ test "steady traffic gets back in, though its refused requests keep arriving" {
     (1, 1, 84),
     (3, 1, 106),
     (16, 1, 107),
-    (256, 1, 286),
+    (256, 1, 291),
   )
 
   used = importances(count)
   ranks = List.filled_by(700, n => Rank.ordinary(used[n % count], u8(n * 37 % 256)))
   expect intervals_to_recover(after_total_overload(used, capacity), _ => ranks) == expected
+}
+
+test "a rush that's over costs each importance at most the nine intervals of doubling" {
+  (count, rush, expected) = each((1, 50_000, 9), (3, 1700, 13), (3, 50_000, 23), (16, 5000, 62))
+  used = importances(count)
+  ranks = List.filled_by(700, n => Rank.ordinary(used[n % count], u8(n * 37 % 256)))
+  gate = after_total_overload(used, capacity: 1000, rush)
+  intervals = intervals_to_recover(gate, cutoff => ranks.filter(rank => cutoff.admits(rank)))
+  expect intervals <= 9 * count
+  expect intervals == expected
 }
