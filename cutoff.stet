@@ -1,3 +1,5 @@
+must not panic
+
 import ./rank { Position, Rank }
 
 // A line through the ranks. Requests below it are refused. There's no line above the exempt rank,

@@ -20,6 +20,7 @@ pub port type Downstreams { pub readonly max_age: Period, reports: Map<Text, Rep
   }
 
 pub fn Downstreams.new(max_age: Period = 3s) -> Downstreams {
+  claim never panics
   claim result.max_age == max_age and result.reports.is_empty()
 
   Downstreams { max_age }
@@ -27,6 +28,7 @@ pub fn Downstreams.new(max_age: Period = 3s) -> Downstreams {
 
 // Records the cutoff that came with a service's response, in place of its last one.
 pub fn Downstreams.record(edit self, service: Str, cutoff: Cutoff, now: MonotonicTime) {
+  claim never panics
   claim every later: MonotonicTime {
     @cutoff_of(service, later) == if later - now < @max_age { cutoff } else { Cutoff.open() }
   }
@@ -40,6 +42,7 @@ pub fn Downstreams.record(edit self, service: Str, cutoff: Cutoff, now: Monotoni
 
 // A service that hasn't been heard from lately is taken to admit everything.
 pub fn Downstreams.cutoff_of(self, service: Str, now: MonotonicTime) -> Cutoff {
+  claim never panics
   claim @reports.has(service) or result == Cutoff.open()
   claim if @reports.get(service) is some(last) {
     result == if now - last.heard_at < @max_age { last.cutoff } else { Cutoff.open() }
@@ -51,6 +54,7 @@ pub fn Downstreams.cutoff_of(self, service: Str, now: MonotonicTime) -> Cutoff {
 
 // The cutoff for work that needs every one of these services.
 pub fn Downstreams.cutoff_for(self, services: [Str], now: MonotonicTime) -> Cutoff {
+  claim never panics
   claim every rank: Rank {
     result.admits(rank) == every service in services { @cutoff_of(service, now).admits(rank) }
   }
@@ -62,6 +66,7 @@ pub fn Downstreams.cutoff_for(self, services: [Str], now: MonotonicTime) -> Cuto
 
 // Frees the expired reports. Only a program whose services' names keep changing needs to call this.
 pub fn Downstreams.forget_expired(edit self, now: MonotonicTime) {
+  claim never panics
   claim every _, report in @reports { now - report.heard_at < @max_age }
 
   // No answer changes, now or later.

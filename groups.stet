@@ -1,3 +1,5 @@
+must not panic
+
 import sha256
 import siphash
 import ./rank { Group, Importance, Rank }

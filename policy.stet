@@ -40,6 +40,7 @@ pub data Traffic {
 pub type Load = calm | overloaded | stalled
 
 pub fn Settings.load(self, traffic: Traffic) -> Load {
+  claim never panics
   claim (result is :overloaded) == (traffic.delay is some(delay) and delay > @target_delay)
   claim (result is :stalled) == (traffic.delay is none and traffic.admitted > 0)
 

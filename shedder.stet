@@ -68,6 +68,7 @@ spec fn Shedder.is_interval_empty(self) -> Bool {
 }
 
 pub fn Shedder.new(settings: Settings = Settings {}) -> Shedder {
+  claim never panics
   claim result.cutoff() == Cutoff.open()
   claim result.settings == settings and result.is_interval_empty()
   claim not result.is_in_overload and result.known_capacity == 0
@@ -121,6 +122,7 @@ pub fn Shedder.end_interval(edit self) -> Traffic {
   spec arrivals = old @arrivals
 
   claim terminates
+  claim never panics
   claim result.arrived == arrivals.total
   claim result.admitted == arrivals.total - arrivals.refusals(before)
   claim result.started == old @started
@@ -232,4 +234,14 @@ fn Shedder.traffic(self) -> Traffic {
     started: @started,
     delay: if @started == 0 { none } else { @total_delay / @started },
   }
+}
+
+// Nothing calls this. It's here to prove that only a full count can make these two calls panic.
+fn Shedder.count_request(edit self, rank: Rank, delay: Delay) {
+  require @arrivals.total < 1 << 56 and @started < 1 << 56
+
+  claim never panics
+
+  _ = @admit(rank)
+  @report_delay(delay)
 }
