@@ -33,7 +33,7 @@ fn main() {
 - **Report every request that starts,** not a sample. The number of reports is taken as the service's capacity.
 - **Call `end_interval` on a steady timer.** An interval should hold a few hundred requests, which is often a second. It returns the interval's counts and mean delay, for your metrics.
 - **Keep a limit on your queue.** The cutoff moves only between intervals, and stays put while no work starts at all.
-- **Limit each user's rate first.** A cutoff can't split a group, so one user who sends more than the service can take is let in and shed by turns.
+- **Limit each user's rate first.** A cutoff can't split a group, so one user who sends more than the service can take is let in and shed by turns. Each turn builds a backlog, which can get more important users refused.
 - To share a shedder among tasks or cores, declare `locked port Gate = Shedder`, as the demo does.
 
 `Shedder.new` takes optional `Settings`:
@@ -133,4 +133,6 @@ The service starts 1,000 requests a second from a queue with no limit. It has on
 
 **With two to five importances of very different sizes,** drawn so that the total is 2 to 6 times its capacity and all but the lowest fit in 50 to 80% of it, the first 75 intervals are left to settle. Over the next 25, only the lowest is refused, and waits stay under 500ms.
 
-**With one hot group, it doesn't settle.** At twice its capacity, with one importance and 60% of the requests in group 200, the same 30 intervals look very different. That group gets in for one in three. The service averages about 58% busy, and waits stay under 500ms. The groups above it are admitted throughout.
+**With one hot group, it doesn't settle.** At twice its capacity, with one importance and 60% of the requests in group 200, the same 30 intervals look very different. That group gets in for one in three. The service averages about 58% busy, and waits stay under 500ms. The groups above it are admitted throughout, but only because they need under half of the capacity.
+
+**If the others need more, they're refused too.** Say that 700 requests a second are important, 200 aren't, and one group at the lowest rank sends another 1,200. Without that group, everyone would fit. With it, some important users are refused in about two intervals of three, and the service is under 75% busy.

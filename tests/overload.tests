@@ -9,7 +9,7 @@ const capacity = 1000  // Requests a second.
 
 // Who sends the requests. A hot group stands for one user who sends most of them. A mix gives
 // the weight of each importance from 0 up, which is spread evenly over its groups.
-type Crowd = even | hot_group | mix(List<F64>)
+type Crowd = even | hot_group | hot_lowest_group | mix(List<F64>)
 
 type Service {
   // Whether callers know the cutoff, so that what's below it never arrives.
@@ -31,6 +31,11 @@ fn Service.draw_rank(edit self) -> Rank {
       @groups.rank(importance, "user {@rng.below(5000)}", @now)
     }
     :hot_group => :ordinary(10, if @rng.below(100) < 60 { 200 } else { u8(@rng.below(256)) })
+    :hot_lowest_group => match @rng.below(21) {
+      0..=11 => :ordinary(10, 0)
+      12 | 13 => :ordinary(10, u8(@rng.below(256)))
+      else => :ordinary(200, u8(@rng.below(256)))
+    }
     :mix(weights) => {
       importance = @rng.weighted(weights) else panic("a mix has some weight")
       :ordinary(u8(importance), u8(@rng.below(256)))
@@ -141,6 +146,20 @@ test "a hot group leaves the service partly idle, and gets in one interval in th
   expect hot_turns == 10
   expect 57 <= 100 * started / (30 * capacity) <= 59
   expect service.longest_wait < 500ms
+}
+
+// The same limit. The others fit the service, but pay for the backlog of each of the group's turns.
+test "a hot group at the lowest rank gets important users refused again and again" {
+  var service = Service { callers_refuse_early: each(false, true), crowd: :hot_lowest_group }
+  _ = service.run(45, rate: 2100)
+  var started = 0, intervals_refusing = 0
+  for _ in 0..100 {
+    intervals_refusing += Int(not service.gate.cutoff().admits(:ordinary(200, 0)))
+    started += service.run(1, rate: 2100)[0].started
+  }
+
+  expect 60 <= intervals_refusing <= 75
+  expect 70 <= 100 * started / (100 * capacity) <= 75
 }
 
 test "under lasting overload, nearly every user gets the same answer throughout" {
