@@ -4,6 +4,7 @@
 - SPEC.md doesn't say what "the needed amount" is. Here it's what was admitted beyond what the service got through, plus a share to work off the backlog.
 - SPEC.md doesn't say how many importances or groups there are. Here each is a byte, and that isn't a setting, since services can only exchange cutoffs if they agree on it.
 - SPEC.md doesn't say what to do when one group alone is more than the service can take. Here it's let in and shed by turns, which breaks the promise of consistency, and not only for that group: each turn builds a backlog, and more important users are refused to work it off (README.md has the figures). Should it be kept out while it doesn't fit? That would protect those above it, but shut out every group below it, and rule 7 would then depend on a known capacity that may be out of date. The other cure is to let the cutoff rise in the middle of an interval.
+- SPEC.md only gives the delay as a sign of overload. So nothing is shed while no work starts at all, or while the queue is too short for a wait to pass the target, and the caller's queue then drops requests whatever their rank. Should admitting far more than starts count as overload too? One paused interval would then shed users as well.
 
 ## Rules that must always hold
 1. Under one cutoff, my request is never refused while a lower-ranked one is admitted.

@@ -33,6 +33,7 @@ fn main() {
 - **Report every request that starts,** not a sample. The number of reports is taken as the service's capacity.
 - **Call `end_interval` on a steady timer.** An interval should hold a few hundred requests, which is often a second. It returns the interval's counts and mean delay, for your metrics.
 - **Keep a limit on your queue.** The cutoff moves only between intervals, and stays put while no work starts at all.
+- **Make that limit several times `target_delay`'s worth of work, and serve the queue in order.** Only the delay of requests that start shows an overload. At 1,000 requests a second, a queue of 100 is enough, but with one of 20 nothing is ever shed.
 - **Limit each user's rate first.** A cutoff can't split a group, so one user who sends more than the service can take is let in and shed by turns. Each turn builds a backlog, which can get more important users refused.
 - To share a shedder among tasks or cores, declare `locked port Gate = Shedder`, as the demo does.
 

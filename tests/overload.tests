@@ -18,6 +18,7 @@ type Service {
   gate: Shedder = Shedder.new(),
   groups: Groups = Groups.new("secret"),
   queue: Deque<Moment> = Deque(),
+  queue_limit: Size? = none,
   now: Moment = Moment.epoch(),
   rng: random.Rng = random.new(1),
   longest_wait: Duration = 0s,
@@ -46,7 +47,8 @@ fn Service.draw_rank(edit self) -> Rank {
 fn Service.receive_request(edit self) {
   rank = @draw_rank()
   if @callers_refuse_early and not @gate.cutoff().admits(rank) { return }
-  if @gate.admit(rank) { @queue.push_back(@now) }
+  is_full = @queue_limit is some(limit) and @queue.size >= limit
+  if @gate.admit(rank) and not is_full { @queue.push_back(@now) }
 }
 
 // Runs one interval a second, with requests arriving at an uneven pace around `rate`.
@@ -160,6 +162,15 @@ test "a hot group at the lowest rank gets important users refused again and agai
 
   expect 60 <= intervals_refusing <= 75
   expect 70 <= 100 * started / (100 * capacity) <= 75
+}
+
+// The short queue drops half of the requests, whatever their rank, but no wait reaches the target.
+test "overload is only noticed if the queue can hold more than the target delay" {
+  (queue_limit, is_noticed) = each((20, false), (100, true))
+  var service = Service { callers_refuse_early: false, queue_limit }
+  last = service.run(30, rate: 2000)[29]
+  expect (last.admitted < last.arrived) == is_noticed
+  expect (last.admitted < capacity * 11 / 10) == is_noticed
 }
 
 test "under lasting overload, nearly every user gets the same answer throughout" {
