@@ -14,7 +14,7 @@
 5. Overload moves the cutoff far enough to shed the needed amount, and no further.
 6. Work is refused early only if a service that it needs said that it would refuse it.
 7. Once the overload is over, everyone gets back in.
-8. A group isn't taken to be empty just because its callers refuse early.
+8. An importance that was too busy to fit is let back in a part at a time, even if its callers refuse early.
 
 ## Other rules
 - Everyone is reshuffled at once, at each multiple of the period since 1970. A task that spans a reshuffle keeps its place only if it keeps its rank.

@@ -90,7 +90,7 @@ An interval is *overloaded* if its mean delay is above the target, *stalled* if 
 - A calm interval lets in as many groups as its two limits allow, and no more. Only the groups of importances that have ever arrived count.
   - Its *stride* limits the groups. That's 1 after an overload. It then grows by 1 with each calm interval, or doubles while over a tenth of the known capacity is unused, up to 256.
   - Its *room* limits the requests that it expects from those groups, though one group always gets in. It's `growth_percent` of what was admitted, or half of the unused capacity if that's more.
-  - It expects at least a group's arrivals in that interval, and at most those or its *last size*, which is its arrivals in the last interval that admitted it. Below the importance that's next in line, it always expects the larger, so callers who refuse early can't hide a busy importance.
+  - From each group, it expects that interval's arrivals, or up to the group's *last size* if that's more. The last size is its arrivals in the last interval that admitted it. For any importance lower than the one just below the cutoff, it counts in full, so early refusal can't hide how busy that importance was.
 - Whatever the traffic, everyone is back after this many calm intervals with no overloaded one among them. An interval is *roomy* if what it expects from the groups within its stride fits its room.
 
   | Importances that have ever arrived | Roomy calm intervals | Or any calm intervals |
@@ -117,7 +117,7 @@ The types' ranges, such as that a delay isn't negative, are checked wherever you
 - The hash: that groups are even, differ from one period or secret to the next, and are the same in every release.
 - The text form. Every rank is read back from its text.
 - Sharing among cores, and the defaults of the settings.
-- That last sizes, which may be out of date, never stop the importance that's next in line from doubling the groups that it has in. So a rush that's over costs a service with room to spare up to 9 intervals for each importance. Three that each sent 1.7 times its capacity are back in 13 intervals, or in 23 if each sent 50 times.
+- That last sizes, which may be out of date, never stop the importance just below the cutoff from doubling the groups that it has in. So a rush that's over costs a service with room to spare up to 9 intervals for each importance. Three that each sent 1.7 times its capacity are back in 13 intervals, or in 23 if each sent 50 times.
 - How long steady traffic takes to get back in, when its refused requests keep arriving. From a cutoff that refuses all of 700 requests an interval, it's 9, 24 and 264 intervals for 1, 16 and 256 importances if the known capacity is 1,000. If that's only 1, it's 84, 107 and 291.
 - How the cutoff settles, which is described below.
 
