@@ -150,18 +150,18 @@ test "a hot group leaves the service partly idle, and gets in one interval in th
   expect service.longest_wait < 500ms
 }
 
-// The same limit. The others fit the service, but pay for the backlog of each of the group's turns.
-test "a hot group at the lowest rank gets important users refused again and again" {
+// 700 requests a second are important and 200 aren't, and the hot group sends another 1,200.
+test "a hot group at the lowest rank seldom gets important users refused" {
   var service = Service { callers_refuse_early: each(false, true), crowd: :hot_lowest_group }
-  _ = service.run(45, rate: 2100)
+  _ = service.run(300, rate: 2100)
   var started = 0, intervals_refusing = 0
-  for _ in 0..100 {
+  for _ in 0..600 {
     intervals_refusing += Int(not service.gate.cutoff().admits(:ordinary(200, 0)))
     started += service.run(1, rate: 2100)[0].started
   }
 
-  expect 60 <= intervals_refusing <= 75
-  expect 70 <= 100 * started / (100 * capacity) <= 75
+  expect intervals_refusing <= 600 * 15 / 100
+  expect started >= 600 * capacity * 80 / 100
 }
 
 // The short queue drops half of the requests, whatever their rank, but no wait reaches the target.
