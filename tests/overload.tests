@@ -9,7 +9,24 @@ const capacity = 1000  // Requests a second.
 
 // Who sends the requests. A hot group stands for one user who sends most of them. A mix gives
 // the weight of each importance from 0 up, which is spread evenly over its groups.
-type Crowd = even | hot_group | hot_lowest_group | mix(List<F64>)
+type Crowd = even | hot_group | hot_lowest_group | mix(List<F64>) | runaway(Runaway)
+
+// One group at importance 1, and the requests a second from it and from those above and below it.
+// The others are spread evenly, over the rest of that importance and the ones on either side.
+type Runaway { group: Int, rate: Size, above: Size, below: Size }
+
+fn Runaway.total_rate(self) -> Size { @below + @rate + @above }
+
+fn Runaway.position(self) -> Int { 256 + @group }
+
+fn rank_at(position: Int) -> Rank { :ordinary(u8(position / 256), u8(position % 256)) }
+
+fn Runaway.draw_rank(self, edit rng: random.Rng) -> Rank {
+  drawn = rng.below(@total_rate())
+  if drawn < @below { return rank_at(rng.below(@position())) }
+  if drawn < @below + @rate { return rank_at(@position()) }
+  rank_at(rng.between(@position() + 1, 3 * 256 - 1))
+}
 
 type Service {
   // Whether callers know the cutoff, so that what's below it never arrives.
@@ -41,6 +58,7 @@ fn Service.draw_rank(edit self) -> Rank {
       importance = @rng.weighted(weights) else panic("a mix has some weight")
       :ordinary(u8(importance), u8(@rng.below(256)))
     }
+    :runaway(runaway) => runaway.draw_rank(edit @rng)
   }
 }
 
@@ -162,6 +180,28 @@ test "a hot group at the lowest rank seldom gets important users refused" {
 
   expect intervals_refusing <= 600 * 15 / 100
   expect started >= 600 * capacity * 80 / 100
+}
+
+// Those above the group fit the service, and the group alone is more than it can take.
+test "wherever a runaway group ranks, those above it are seldom refused" (seed: u64) {
+  var rng = random.new(seed)
+  runaway = Runaway {
+    group: rng.below(256),
+    rate: rng.between(1100, 5000),
+    above: rng.between(300, 900),
+    below: if rng.chance(0.3) { 0 } else { rng.below(1500) },
+  }
+
+  var service = Service { callers_refuse_early: rng.chance(0.5), crowd: :runaway(runaway), rng }
+  _ = service.run(200, runaway.total_rate())
+  next_above = rank_at(runaway.position() + 1)
+  var intervals_refusing = 0
+  for _ in 0..200 {
+    intervals_refusing += Int(not service.gate.cutoff().admits(next_above))
+    _ = service.run(1, runaway.total_rate())
+  }
+
+  expect intervals_refusing <= 200 / 5
 }
 
 // The short queue drops half of the requests, whatever their rank, but no wait reaches the target.
