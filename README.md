@@ -34,7 +34,7 @@ fn main() {
 - **Call `end_interval` on a steady timer.** An interval should hold a few hundred requests, which is often a second. It returns the interval's counts and mean delay, for your metrics.
 - **Keep a limit on your queue.** The cutoff moves only between intervals, and stays put while no work starts at all.
 - **Make that limit several times `target_delay`'s worth of work, and serve the queue in order.** Only the delay of requests that start shows an overload. At 1,000 requests a second, a queue of 100 is enough, but with one of 20 nothing is ever shed.
-- **Limit each user's rate first.** A cutoff can't split a group, so one user who sends more than the service can take is let in and shed by turns. Each turn builds a backlog, which can get more important users refused.
+- **Limit each user's rate first.** A cutoff can't split a group, so one user who sends more than the service can take gets that whole group held out, and everyone below it.
 - To share a shedder among tasks or cores, declare `locked port Gate = Shedder`, as the demo does.
 
 `Shedder.new` takes optional `Settings`:
@@ -45,6 +45,18 @@ fn main() {
 | `drain_time` | 2s | How soon to work off the excess delay. Keep it to two intervals or more. |
 | `max_shed_percent` | 50 | The most of the admitted requests that one interval sets out to shed. |
 | `growth_percent` | 5 | How many more a calm interval may try, when the service is near its capacity. |
+
+## Hot groups
+
+A group that floods the service as soon as it's let back in is *held* out for a while, so that it stops hurting those above it. The terms for intervals are defined under [What's proved](#whats-proved).
+
+- An overloaded interval holds a group if the latest calm interval let it in, this interval's move sheds it, and it sent at least 50 requests and over a quarter of all that were admitted, counting exempt ones. If several qualify, the highest is held. A first burst holds nobody.
+- A hold lasts for the next 8 calm intervals. They loosen the cutoff as usual, but never far enough to admit that group. Other intervals don't count toward a hold, and don't end it.
+- Only the group that was held last is remembered, and a new hold replaces the old one. If the same group is held again, its hold is twice as long as its last, up to 128. It's forgotten once a calm interval has run under a cutoff that admitted it.
+
+That has a price:
+- **Those at or below a held group can wait up to 128 more calm intervals,** even if the service is idle.
+- **The trial after each hold can still hurt those above it,** since it builds a backlog if the group is still hot.
 
 ## Refusing doomed work early
 
@@ -134,6 +146,8 @@ The service starts 1,000 requests a second from a queue with no limit. It has on
 
 **With two to five importances of very different sizes,** drawn so that the total is 2 to 6 times its capacity and all but the lowest fit in 50 to 80% of it, the first 75 intervals are left to settle. Over the next 25, only the lowest is refused, and waits stay under 500ms.
 
-**With one hot group, it doesn't settle.** At twice its capacity, with one importance and 60% of the requests in group 200, the same 30 intervals look very different. That group gets in for one in three. The service averages about 58% busy, and waits stay under 500ms. The groups above it are admitted throughout, but only because they need under half of the capacity.
+**With one hot group,** the first 300 intervals are left for its hold to grow to 128, and the figures are for the next 600.
+- Say that 700 requests a second are important, 200 aren't, and one group at the lowest rank sends another 1,200. Some important users are refused in about 7% of the intervals, while the backlog of each trial is worked off. The service averages about 88% busy.
+- A hot group that ranks high costs far more. At twice the capacity, with one importance and 60% of the requests in group 200, that group gets in for 4 intervals, and those above it for all 600. But the 200 groups below it are shut out with it, so the service averages 18% busy. Waits stay under 500ms, or under 1.1s if callers refuse early.
 
-**If the others need more, they're refused too.** Say that 700 requests a second are important, 200 aren't, and one group at the lowest rank sends another 1,200. Without that group, everyone would fit. With it, some important users are refused in about two intervals of three, and the service is under 75% busy.
+**With a hot group of any rank,** drawn to send 1.1 to 5 times the capacity while those above it need 30 to 90%, the first 200 intervals are left to settle. At most a fifth of the next 200 refuse anyone above it.

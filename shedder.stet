@@ -10,6 +10,7 @@ part recovery
 import ./cutoff as cutoffs
 import ./groups
 import ./histogram { Histogram, Stride }
+import ./hold { Holds }
 import ./policy
 import ./rank as ranks { Position }
 
@@ -41,6 +42,7 @@ pub port type Shedder {
   // The most requests that started in an interval of the latest overload. Its last interval alone
   // would be too low, since the queue may have run dry partway through.
   known_capacity: Size = 0,
+  holds: Holds = Holds {},
 
   // recovery.stet uses this to bound the time that it takes for everyone to get back in.
   calm_run: ProofOnly<CalmRun> = proof_only(CalmRun {}),
@@ -201,6 +203,7 @@ pub fn Shedder.end_interval(edit self) -> Traffic {
   match @settings.load(traffic) {
     :overloaded => {
       @current = @arrivals.tighten(@current, @settings.amount_to_shed(traffic))
+      @holds = @holds.after_overload(@arrivals, traffic.admitted, cutoff_in_force, to: @current)
       if not @is_in_overload or traffic.started > @known_capacity {
         @known_capacity = traffic.started
       }
@@ -214,7 +217,8 @@ pub fn Shedder.end_interval(edit self) -> Traffic {
       @calm_run = proof_only(
         @calm_run.extended(is_roomy: @arrivals.has_room_for_stride(room, @stride, from: @current))
       )
-      @current = @arrivals.loosen(@current, room, @stride)
+      @current = @arrivals.loosen(@current, room, @stride).stricter(@holds.limit())
+      @holds = @holds.after_calm(cutoff_in_force)
       @stride = policy.next_stride(@stride, traffic, @known_capacity)
       @is_in_overload = false
     }

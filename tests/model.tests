@@ -32,6 +32,15 @@ type Model {
   latest_overload: List<Int> = [],
   calm_intervals: Int = 0,
   stride: Int = 1,
+
+  // Where the latest calm interval moved the cutoff from, and to.
+  calm_move: (Place, Place) = (lowest, lowest),
+
+  // The group that was held last, how many holds in a row it has had, and how many calm intervals
+  // have passed since the last of those began.
+  remembered: Place? = none,
+  times_held: Int = 0,
+  time_served: Int = 0,
 }
 
 fn Model.admit(edit self, place: Place) -> Bool {
@@ -71,10 +80,26 @@ fn Model.shed(edit self, admitted: Int, started: Int, excess: Duration) {
   candidates = @arrivals.filter(place => @lowest_admitted <= place and place < exempt).sorted()
   if candidates.first_items(needed).last() is some(last) { @lowest_admitted = just_above(last) }
 
+  flooding = candidates.filter(place => {
+    sent = @arrivals.count(other => other == place)
+    was_let_in = @calm_move.1 <= place and place < @calm_move.0
+    was_let_in and place < @lowest_admitted and sent >= 50 and F64(sent) > F64(admitted) / 4.0
+  })
+
+  if flooding.last() is some(highest) {
+    @times_held = if @remembered == highest { @times_held + 1 } else { 1 }
+    @remembered = highest
+    @time_served = 0
+  }
+
   if @calm_intervals > 0 { @latest_overload.clear() }
   @latest_overload.push(started)
   @calm_intervals = 0
   @stride = 1
+}
+
+fn Model.is_held(self, place: Place) -> Bool {
+  @remembered == place and @time_served < ([8, 16, 32, 64].get(@times_held - 1) else 128)
 }
 
 fn Model.let_back_in(edit self, admitted: Int) {
@@ -93,6 +118,7 @@ fn Model.let_back_in(edit self, admitted: Int) {
   var expected = 0
   for turn in 0..@stride {
     next = line.last() else break
+    if @is_held(next) { break }
     arrived = @arrivals.count(place => place == next)
     last_size = @last_admitted.count(place => place == next)
     expected += if @is_near(next) { arrived } else { max(arrived, last_size) }
@@ -100,7 +126,11 @@ fn Model.let_back_in(edit self, admitted: Int) {
     _ = line.pop()
   }
 
+  before = @lowest_admitted
   @lowest_admitted = if line.last() is some(next) { just_above(next) } else { lowest }
+  @calm_move = (before, @lowest_admitted)
+  @time_served += 1
+  if @remembered is some(place) and place >= before { @remembered = none }
   @calm_intervals += 1
   @stride = min(if unused * 10 > capacity { @stride * 2 } else { @stride + 1 }, 256)
 }
@@ -156,15 +186,18 @@ fn Run.draw_delay(edit self, weather: Weather) -> Int {
   }
 }
 
+fn Run.arrive(edit self, place: Place, spell: Spell) {
+  if spell.refuses_early and place < @model.lowest_admitted { return }
+  expect @gate.admit(rank_of(place)) == @model.admit(place)
+}
+
 fn Run.interval(edit self, spell: Spell) {
   var arrivals = if spell.weather is :silent { 0 } else { spell.arrivals }
   var starts = if spell.weather is :stalled | :silent { 0 } else { @rng.between(1, spell.capacity) }
   while arrivals + starts > 0 {
     if @rng.below(arrivals + starts) < arrivals {
       arrivals -= 1
-      place = @draw_place()
-      if spell.refuses_early and place < @model.lowest_admitted { continue }
-      expect @gate.admit(rank_of(place)) == @model.admit(place)
+      @arrive(@draw_place(), spell)
     } else {
       starts -= 1
       micros = @draw_delay(spell.weather)
@@ -188,5 +221,30 @@ test "a shedder agrees with a plain model through 60 spells of traffic" (seed: u
     }
 
     for _ in 0..pick(edit run.rng, [1, 1, 1, 2, 3, 12]) { run.interval(spell) }
+  }
+}
+
+// Up to three groups send a number of requests that's near the limits for a hold. An interval that
+// admits one of them is mostly overloaded, and any other is mostly calm.
+test "a shedder agrees with the model while hot groups come and go" (seed: u64) {
+  var run = Run.new(seed)
+  importance = pick(edit run.rng, run.importances)
+  hot_groups = run.rng.sample([0, 1, 2, 3, 128, 254, 255], run.rng.between(1, 3))
+  for _ in 0..6 {
+    hot = hot_groups.map(group => ((importance, group), pick(edit run.rng, [2, 49, 50, 60, 90])))
+    arrivals = pick(edit run.rng, [0, 20, 100, 150])
+    capacity = pick(edit run.rng, [10, 100, 400])
+    refuses_early = run.rng.chance(0.5)
+    for _ in 0..pick(edit run.rng, [5, 40, 200]) {
+      is_flooded = hot.any(((place, sent)) => sent > 2 and place >= run.model.lowest_admitted)
+      usual: Weather = if is_flooded { :overloaded } else { :calm }
+      weather = if run.rng.chance(0.05) { pick(edit run.rng, Weather.all) } else { usual }
+      spell = Spell { weather, arrivals, capacity, refuses_early }
+      for (place, sent) in hot {
+        for _ in 0..sent { run.arrive(place, spell) }
+      }
+
+      run.interval(spell)
+    }
   }
 }

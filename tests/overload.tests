@@ -150,22 +150,23 @@ test "under any steady mix, the cutoff settles below the importances that fit" (
   expect service.longest_wait < 500ms
 }
 
-// This is a limit of the design. The hot group alone is more than the service can take, and a
-// cutoff can't split a group, so it's let in and shed by turns.
-test "a hot group leaves the service partly idle, and gets in one interval in three" {
-  var service = Service { callers_refuse_early: each(false, true), crowd: :hot_group }
-  _ = service.run(45, rate: 2000)
+// This is the price of a hold. A cutoff can't keep out one group alone, so the 200 below it wait
+// too. With early refusal they look empty, and so most of them join each of its trials.
+test "a hot group that ranks high is seldom tried, and leaves the service mostly idle" {
+  (callers_refuse_early, longest_wait) = each((false, 500ms), (true, 1.1s))
+  var service = Service { callers_refuse_early, crowd: :hot_group }
+  _ = service.run(300, rate: 2000)
   service.longest_wait = 0s
   var started = 0, hot_turns = 0
-  for _ in 0..30 {
+  for _ in 0..600 {
     expect service.gate.cutoff().admits(:ordinary(10, 201))
     hot_turns += Int(service.gate.cutoff().admits(:ordinary(10, 200)))
     started += service.run(1, rate: 2000)[0].started
   }
 
-  expect hot_turns == 10
-  expect 57 <= 100 * started / (30 * capacity) <= 59
-  expect service.longest_wait < 500ms
+  expect hot_turns == 4
+  expect 100 * started / (600 * capacity) == 18
+  expect service.longest_wait < longest_wait
 }
 
 // 700 requests a second are important and 200 aren't, and the hot group sends another 1,200.
@@ -180,6 +181,10 @@ test "a hot group at the lowest rank seldom gets important users refused" {
 
   expect intervals_refusing <= 600 * 15 / 100
   expect started >= 600 * capacity * 80 / 100
+
+  // README.md gives these figures.
+  expect 6 <= 100 * intervals_refusing / 600 <= 7
+  expect 87 <= 100 * started / (600 * capacity) <= 88
 }
 
 // Those above the group fit the service, and the group alone is more than it can take.
