@@ -53,10 +53,12 @@ A group that floods the service as soon as it's let back in is *held* out for a 
 - An overloaded interval holds a group if the latest calm interval let it in, this interval's move sheds it, and it sent at least 50 requests and over a quarter of all that were admitted, counting exempt ones. If several qualify, the highest is held. A first burst holds nobody.
 - A hold lasts for the next 8 calm intervals. They loosen the cutoff as usual, but never far enough to admit that group. Other intervals don't count toward a hold, and don't end it.
 - Only the group that was held last is remembered, and a new hold replaces the old one. If the same group is held again, its hold is twice as long as its last, up to 128. It's forgotten once a calm interval has run under a cutoff that admitted it.
+- A hold ends early in a calm interval in which the group sent at least one request, and no more than that interval's room. That same interval may let it in, but it's still remembered. A group that sent nothing stays held, since its callers may be refusing early.
 
 That has a price:
 - **Those at or below a held group can wait up to 128 more calm intervals,** even if the service is idle.
 - **The trial after each hold can still hurt those above it,** since it builds a backlog if the group is still hot.
+- **A hold can end too soon if only some of the callers refuse early,** since the group then looks smaller than it is.
 
 ## Refusing doomed work early
 

@@ -24,9 +24,16 @@ internal data Holds {
   calm_cutoff: Cutoff = Cutoff.open(),
 }
 
-// The loosest cutoff that keeps out the held group, if there is one.
-internal fn Holds.limit(self) -> Cutoff {
-  if @latest is some(hold) and hold.left > 0 {
+// Whether it applies to the move after a calm interval. It ends early if its group would now fit
+// the room. Silence doesn't show that, since the group's callers may be refusing early.
+fn Hold.goes_on(self, arrivals: Histogram, room: Size) -> Bool {
+  sent = arrivals.count_at(@position)
+  @left > 0 and (sent == 0 or sent > room)
+}
+
+// The loosest cutoff that a calm interval may move to.
+internal fn Holds.limit(self, arrivals: Histogram, room: Size) -> Cutoff {
+  if @latest is some(hold) and hold.goes_on(arrivals, room) {
     Cutoff { position: hold.position + 1 }
   } else {
     Cutoff.open()
@@ -64,9 +71,10 @@ fn Holds.next_hold_on(self, position: Position) -> Hold {
 }
 
 // The holds after a calm interval that ran under `cutoff`.
-internal fn Holds.after_calm(self, cutoff: Cutoff) -> Holds {
+internal fn Holds.after_calm(self, arrivals: Histogram, room: Size, cutoff: Cutoff) -> Holds {
   if @latest is some(hold) and hold.position < cutoff.position {
-    Holds { latest: Hold { ..hold, left: max(hold.left - 1, 0) }, calm_cutoff: cutoff }
+    left = if hold.goes_on(arrivals, room) { hold.left - 1 } else { 0 }
+    Holds { latest: Hold { ..hold, left }, calm_cutoff: cutoff }
   } else {
     Holds { latest: none, calm_cutoff: cutoff }
   }

@@ -217,8 +217,8 @@ pub fn Shedder.end_interval(edit self) -> Traffic {
       @calm_run = proof_only(
         @calm_run.extended(is_roomy: @arrivals.has_room_for_stride(room, @stride, from: @current))
       )
-      @current = @arrivals.loosen(@current, room, @stride).stricter(@holds.limit())
-      @holds = @holds.after_calm(cutoff_in_force)
+      @current = @arrivals.loosen(@current, room, @stride).stricter(@holds.limit(@arrivals, room))
+      @holds = @holds.after_calm(@arrivals, room, cutoff_in_force)
       @stride = policy.next_stride(@stride, traffic, @known_capacity)
       @is_in_overload = false
     }

@@ -71,6 +71,34 @@ test "each hold of the same group is twice as long as its last, up to 128" {
   }
 }
 
+// The room is 50, which is half of the unused capacity.
+test "a hold ends early once its group fits the room, but the group is remembered" {
+  var scene = Scene {}
+  scene.opening()
+  expect scene.quiet_with(each(0, 51)) == at(0, 1)
+  expect scene.quiet_with(each(1, 50)) == at(0, 0)
+  expect scene.surge() == at(0, 1)
+  expect scene.sit_out_hold() == 16
+}
+
+test "a hold that ended early stays ended, though the cutoff hadn't come down to its group" {
+  var scene = Scene {}
+  scene.opening()
+  expect scene.interval(1000, 320ms) == at(0, 3)
+  expect scene.quiet_with(1) == at(0, 2)
+  expect scene.quiet() == at(0, 1)
+  expect scene.quiet() == at(0, 0)
+}
+
+test "only a calm interval ends a hold early" {
+  var scene = Scene {}
+  scene.opening()
+  scene.hot = 1
+  expect scene.interval(each(0, 1000), 21ms) == at(0, 1)
+  scene.hot = 1200
+  expect scene.sit_out_hold() == 8
+}
+
 test "a group is forgotten once a calm interval has admitted it" {
   var scene = Scene {}
   scene.opening()
@@ -106,7 +134,7 @@ test "only a group that sent at least 50 requests is held" {
 test "a group is still held if a stall, or an overload that spares it, comes first" {
   var scene = Scene {}
   expect [scene.surge(), scene.quiet()] == [at(0, 1), at(0, 0)]
-  expect scene.interval(each(0, 5000), 200ms) == at(0, 0)
+  expect scene.interval(each(0, 2400), 200ms) == at(0, 0)
   expect scene.surge() == at(0, 1)
   expect scene.sit_out_hold() == 8
 }

@@ -41,6 +41,7 @@ type Model {
   remembered: Place? = none,
   times_held: Int = 0,
   time_served: Int = 0,
+  is_released_early: Bool = false,
 }
 
 fn Model.admit(edit self, place: Place) -> Bool {
@@ -90,6 +91,7 @@ fn Model.shed(edit self, admitted: Int, started: Int, excess: Duration) {
     @times_held = if @remembered == highest { @times_held + 1 } else { 1 }
     @remembered = highest
     @time_served = 0
+    @is_released_early = false
   }
 
   if @calm_intervals > 0 { @latest_overload.clear() }
@@ -99,13 +101,15 @@ fn Model.shed(edit self, admitted: Int, started: Int, excess: Duration) {
 }
 
 fn Model.is_held(self, place: Place) -> Bool {
-  @remembered == place and @time_served < ([8, 16, 32, 64].get(@times_held - 1) else 128)
+  length = [8, 16, 32, 64].get(@times_held - 1) else 128
+  @remembered == place and @time_served < length and not @is_released_early
 }
 
 fn Model.let_back_in(edit self, admitted: Int) {
   capacity = @latest_overload.max() else 0
   unused = capacity - admitted
   room = max(admitted * @settings.growth_percent / 100, unused / 2)
+  if 1 <= @arrivals.count(place => @remembered == place) <= room { @is_released_early = true }
 
   // The groups that are waiting to get back in, with the next in line last.
   var line = List<Place>()
