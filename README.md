@@ -101,17 +101,22 @@ An interval is *overloaded* if its mean delay is above the target, *stalled* if 
 - The needed amount brings what's admitted down to what started, less a share for the backlog. That share is the delay above the target divided by `drain_time`, and at most half. The amount is limited to `max_shed_percent` of what was admitted, rounded up.
 
 **Recovery**
-- A calm interval lets in as many groups as its two limits allow, and no more. Only the groups of importances that have ever arrived count.
+- A calm interval lets in as many groups as its two limits and any hold allow, and no more. Only the groups of importances that have ever arrived count.
   - Its *stride* limits the groups. That's 1 after an overload. It then grows by 1 with each calm interval, or doubles while over a tenth of the known capacity is unused, up to 256.
-  - Its *room* limits the requests that it expects from those groups, though one group always gets in. It's `growth_percent` of what was admitted, or half of the unused capacity if that's more.
+  - Its *room* limits the requests that it expects from those groups, though one group always gets in unless it's held. It's `growth_percent` of what was admitted, or half of the unused capacity if that's more.
   - From each group, it expects that interval's arrivals, or up to the group's *last size* if that's more. The last size is its arrivals in the last interval that admitted it. For any importance lower than the one just below the cutoff, it counts in full, so early refusal can't hide how busy that importance was.
-- Whatever the traffic, everyone is back after this many calm intervals with no overloaded one among them. An interval is *roomy* if what it expects from the groups within its stride fits its room.
+- Whatever the traffic, everyone is back after this many calm intervals with no overloaded one among them. If a group is held, add the calm intervals that its hold lasts, which are at most 128, to either column. An interval is *roomy* if what it expects from the groups within its stride fits its room.
 
   | Importances that have ever arrived | Roomy calm intervals | Or any calm intervals |
   |-|-|-|
   | 1 | 23 | 256 |
   | Up to 8 | 64 | 2,048 |
   | n, from 1 to 256 | 128 + n, so at most 384 | 256 × n |
+
+**Holds**
+- A held group is never let in until its hold ends.
+- A hold never keeps out anyone who ranks above that group. They get in as soon as the stride and the room allow.
+- Holds start, lengthen, end and are forgotten exactly by the rules under [Hot groups](#hot-groups).
 
 **Refusing early**
 - A combined cutoff refuses a request exactly when one of its services' cutoffs does.
@@ -133,9 +138,9 @@ The types' ranges, such as that a delay isn't negative, are checked wherever you
 - Sharing among cores, and the defaults of the settings.
 - That last sizes, which may be out of date, never stop the importance just below the cutoff from doubling the groups that it has in. So a rush that's over costs a service with room to spare up to 9 intervals for each importance. Three that each sent 1.7 times its capacity are back in 13 intervals, or in 23 if each sent 50 times.
 - How long steady traffic takes to get back in, when its refused requests keep arriving. From a cutoff that refuses all of 700 requests an interval, it's 9, 24 and 264 intervals for 1, 16 and 256 importances if the known capacity is 1,000. If that's only 1, it's 84, 107 and 291.
-- How the cutoff settles, which is described below.
+- How the cutoff settles, and how well a hold spares those above a hot group, which are described below.
 
-As a check on the claims themselves, a shedder is compared with a plain model over drawn runs of about 200 intervals, with drawn settings.
+As a check on the claims themselves, a shedder is compared with a plain model over drawn runs of a few hundred intervals, with drawn settings and hot groups.
 
 ### In a simulated queue
 

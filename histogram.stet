@@ -219,18 +219,21 @@ internal spec fn Histogram.is_within_limits(
   groups <= stride and (groups <= 1 or @newcomers(from, to) <= room)
 }
 
-// Whether a move loosens within those limits, and no longer move does.
+// Whether a move loosens within those limits and not past `floor`, and no longer move does.
 internal spec fn Histogram.is_furthest_within_limits(
   self,
   room: Int,
   stride: Int,
   from: Cutoff,
   to: Cutoff,
+  floor: Cutoff,
 ) -> Bool {
-  to.position <= from.position
+  floor.position <= to.position <= from.position
     and @is_within_limits(room, stride, from, to)
     and every further: Cutoff {
-      if further.position < to.position { not @is_within_limits(room, stride, from, to: further) }
+      if floor.position <= further.position < to.position {
+        not @is_within_limits(room, stride, from, to: further)
+      }
     }
 }
 
@@ -244,24 +247,30 @@ internal spec fn Histogram.has_room_for_stride(self, room: Int, stride: Int, fro
 }
 
 // Lowers a cutoff by at least one group and at most `stride`. Past the first group, it stops before
-// it would expect more than `room` new requests.
+// it would expect more than `room` new requests. It never goes past `floor`, even for one group.
 //
 // The stride limits the harm of expecting too few. Importances that have never arrived don't use it
 // up, so gaps in the caller's numbering don't slow the recovery.
-internal fn Histogram.loosen(self, cutoff: Cutoff, room: Size, stride: Stride) -> Cutoff {
-  claim result.position < cutoff.position or result == Cutoff.open()
-  claim @is_furthest_within_limits(room, stride, from: cutoff, to: result)
+internal fn Histogram.loosen(
+  self,
+  cutoff: Cutoff,
+  room: Size,
+  stride: Stride,
+  floor: Cutoff = Cutoff.open(),
+) -> Cutoff {
+  require floor.position <= cutoff.position
+
+  claim result.position < cutoff.position or result == floor
+  claim @is_furthest_within_limits(room, stride, from: cutoff, to: result, floor: floor)
 
   // It doesn't stop among the unused importances at the bottom, or short of a stride that fits.
   spec opened = @groups_refused(cutoff) - @groups_refused(result)
 
-  claim result == Cutoff.open() or (@groups_refused(result) > 0 and opened >= 1)
-  claim if @has_room_for_stride(room, stride, from: cutoff) {
-    result == Cutoff.open() or opened == stride
-  }
+  claim result == floor or (@groups_refused(result) > 0 and opened >= 1)
+  claim if @has_room_for_stride(room, stride, from: cutoff) { result == floor or opened == stride }
 
   var position = cutoff.position, groups_opened = 0, room_left: Int = room
-  while position > 0 {
+  while position > floor.position {
     invariant groups_opened == @groups_refused(cutoff) - @groups_refused(Cutoff { position })
     invariant room - room_left == @newcomers(cutoff, Cutoff { position })
     invariant groups_opened <= stride and (groups_opened <= 1 or room_left >= 0)

@@ -48,6 +48,12 @@ test "a group that's larger than the room still gets back in, by itself" {
   expect histogram.loosen(cutoff_at(0, 10), room: 0, stride: 256) == cutoff_at(0, 9)
 }
 
+test "loosening stops at its floor, even if that lets nobody in" {
+  histogram = histogram_of([:ordinary(0, 9)])
+  floor = cutoff_at(0, each(4, 10))
+  expect histogram.loosen(cutoff_at(0, 10), room: 1000, stride: 256, floor: floor) == floor
+}
+
 test "groups that look empty are opened a stride at a time" {
   histogram = histogram_of([:ordinary(0, 200)])
   expect histogram.loosen(cutoff_at(0, 100), room: 1000, stride: 3) == cutoff_at(0, 97)

@@ -8,24 +8,29 @@ spec data CalmRun {
 
   // Those of them that had room for all that they expected from the groups within their stride.
   roomy: Int = 0,
+
+  // Those of them in which a hold applied. They come first, since only an overload starts a hold.
+  held: Int = 0,
 }
 
-spec fn CalmRun.extended(self, is_roomy: Bool) -> CalmRun {
-  CalmRun { intervals: @intervals + 1, roomy: @roomy + Int(is_roomy) }
+spec fn CalmRun.extended(self, is_roomy: Bool, is_held: Bool) -> CalmRun {
+  CalmRun { intervals: @intervals + 1, roomy: @roomy + Int(is_roomy), held: @held + Int(is_held) }
 }
 
-// The fewest groups that the run lets in, unless it runs out of them. Its roomy intervals let in at
-// least 1, 2, 3 and so on up to 256, and each of the others lets in at least one.
+// The fewest groups that the run lets in, unless it runs out of them. After any hold, its roomy
+// intervals let in at least 1, 2, 3 and so on up to 256, and each of the others lets in at least
+// one.
 spec fn CalmRun.fewest_groups_opened(self) -> Int {
-  ramp = min(@roomy, 256)
-  ramp * (ramp + 1) / 2 + 256 * (@roomy - ramp) + (@intervals - @roomy)
+  roomy = max(@roomy - @held, 0)
+  ramp = min(roomy, 256)
+  ramp * (ramp + 1) / 2 + 256 * (roomy - ramp) + (@intervals - @held - roomy)
 }
 
 // Whether the cutoff has come as far as the calm run should have brought it.
 spec fn Shedder.is_recovering_on_time(self) -> Bool {
   refused = @arrivals.groups_refused(@current)
   all = @arrivals.groups_refused(Cutoff.at(:exempt))
-  @calm_run.intervals == 0
+  @calm_run.intervals == @calm_run.held
     or @current == Cutoff.open()
     or 0 < refused <= all - @calm_run.fewest_groups_opened()
 }
@@ -36,10 +41,11 @@ pub proof fn everyone_gets_back_in(shedder: Shedder) {
   spec importances = shedder.arrivals.importances_seen()
   spec is_open = shedder.cutoff() == Cutoff.open()
 
-  claim if run.intervals >= 256 * max(importances, 1) { is_open }
-  claim if run.roomy >= 128 + importances { is_open }
-  claim if run.roomy >= 64 and importances <= 8 { is_open }
-  claim if run.roomy >= 23 and importances <= 1 { is_open }
+  claim run.held <= 128
+  claim if run.intervals >= 256 * max(importances, 1) + run.held { is_open }
+  claim if run.roomy >= 128 + importances + run.held { is_open }
+  claim if run.roomy >= 64 + run.held and importances <= 8 { is_open }
+  claim if run.roomy >= 23 + run.held and importances <= 1 { is_open }
 
   shedder.arrivals.each_importance_has_256_groups()
 }

@@ -48,7 +48,14 @@ pub port type Shedder {
   calm_run: ProofOnly<CalmRun> = proof_only(CalmRun {}),
 }
   claim 0 <= @calm_run.roomy <= @calm_run.intervals and @stride > min(@calm_run.intervals, 255)
+  claim 0 <= @calm_run.held <= min(@calm_run.intervals, 128 - @holds.time_left())
+  claim @holds.time_left() == 0 or @calm_run.held == @calm_run.intervals
   claim @is_recovering_on_time()
+
+  // A held group is never let in.
+  claim if @holds.latest is some(hold) and hold.left > 0 {
+    not @current.admits(Rank.at_position(hold.position))
+  }
 
   // Each field changes only in the methods that claim how it does.
   claim every pub method except [end_interval] { @current == old @current }
@@ -60,6 +67,7 @@ pub port type Shedder {
     @stride == old @stride
       and @is_in_overload == old @is_in_overload
       and @known_capacity == old @known_capacity
+      and @holds == old @holds
       and @calm_run == old @calm_run
   }
   claim every pub method { @settings == old @settings }
@@ -74,6 +82,7 @@ pub fn Shedder.new(settings: Settings = Settings {}) -> Shedder {
   claim result.cutoff() == Cutoff.open()
   claim result.settings == settings and result.is_interval_empty()
   claim not result.is_in_overload and result.known_capacity == 0
+  claim result.holds.latest is none and result.holds.calm_cutoff == Cutoff.open()
   claim every importance: Importance { not result.arrivals.has_seen(importance) }
   claim every position: Position { result.arrivals.last_size_at(position) == 0 }
 
@@ -122,6 +131,8 @@ pub fn Shedder.report_delay(edit self, delay: Delay) {
 pub fn Shedder.end_interval(edit self) -> Traffic {
   spec before = old @current
   spec arrivals = old @arrivals
+  spec its_room = (old @settings).room_to_grow(result, old @known_capacity)
+  spec its_floor = (old @holds).floor(arrivals, its_room)
 
   claim terminates
   claim never panics
@@ -149,17 +160,37 @@ pub fn Shedder.end_interval(edit self) -> Traffic {
   }
 
   claim if @settings.load(result) is :calm {
-    @cutoff().lowest_admitted().is_below(before.lowest_admitted()) or @cutoff() == Cutoff.open()
+    @cutoff().lowest_admitted().is_below(before.lowest_admitted()) or @cutoff() == its_floor
   }
 
-  // It lets in all that the stride and the room allow, and no more.
+  // It lets in all that the stride, the room and any hold allow, and no more.
   claim if @settings.load(result) is :calm {
     arrivals.is_furthest_within_limits(
-      @settings.room_to_grow(result, old @known_capacity),
+      its_room,
       old @stride,
       from: before,
       to: @cutoff(),
+      floor: its_floor,
     )
+  }
+
+  // Whoever a calm interval refuses, though it had the stride and the room for them, is at or below
+  // a group that was being held.
+  claim if @settings.load(result) is :calm {
+    every rank: Rank {
+      if not @cutoff().admits(rank)
+          and arrivals.is_within_limits(its_room, old @stride, from: before, to: Cutoff.at(rank)) {
+        (old @holds).latest is some(hold)
+          and hold.left > 0
+          and not Rank.at_position(hold.position).is_below(rank)
+      }
+    }
+  }
+
+  claim @holds == match @settings.load(result) {
+    :overloaded => (old @holds).after_overload(arrivals, result.admitted, before, to: @cutoff())
+    :calm => (old @holds).after_calm(arrivals, its_room, before)
+    :stalled => old @holds
   }
 
   claim @stride == match @settings.load(result) {
@@ -189,11 +220,8 @@ pub fn Shedder.end_interval(edit self) -> Traffic {
   claim match @settings.load(result) {
     :overloaded => @calm_run == CalmRun {}
     :calm => @calm_run == (old @calm_run).extended(
-      is_roomy: arrivals.has_room_for_stride(
-        @settings.room_to_grow(result, old @known_capacity),
-        old @stride,
-        from: before,
-      )
+      is_roomy: arrivals.has_room_for_stride(its_room, old @stride, from: before),
+      is_held: its_floor != Cutoff.open(),
     )
     :stalled => @calm_run == old @calm_run
   }
@@ -214,10 +242,14 @@ pub fn Shedder.end_interval(edit self) -> Traffic {
     }
     :calm => {
       room = @settings.room_to_grow(traffic, @known_capacity)
+      floor = @holds.floor(@arrivals, room)
       @calm_run = proof_only(
-        @calm_run.extended(is_roomy: @arrivals.has_room_for_stride(room, @stride, from: @current))
+        @calm_run.extended(
+          is_roomy: @arrivals.has_room_for_stride(room, @stride, from: @current),
+          is_held: floor != Cutoff.open(),
+        )
       )
-      @current = @arrivals.loosen(@current, room, @stride).stricter(@holds.limit(@arrivals, room))
+      @current = @arrivals.loosen(@current, room, @stride, floor)
       @holds = @holds.after_calm(@arrivals, room, cutoff_in_force)
       @stride = policy.next_stride(@stride, traffic, @known_capacity)
       @is_in_overload = false

@@ -67,14 +67,27 @@ test "an idle service wins back an importance in each interval, once its stride 
   expect intervals_to_recover(gate, _ => []) == 8 + count
 }
 
+// One request from the group of the top importance that's next in line.
+fn crowd_next_group(cutoff: Cutoff) -> List<Rank> {
+  crowd = List.filled_by(256, group => Rank.ordinary(255, u8(group)))
+  [crowd.last_where(rank => not cutoff.admits(rank)) else panic("the cutoff is open")]
+}
+
 test "traffic that keeps crowding the next group in line can hold it to a group an interval" {
   gate = after_total_overload([255], capacity: 1)
-  crowd = List.filled_by(256, group => Rank.ordinary(255, u8(group)))
-  intervals = intervals_to_recover(gate, cutoff => {
-    [crowd.last_where(rank => not cutoff.admits(rank)) else panic("the cutoff is open")]
-  })
+  expect intervals_to_recover(gate, crowd_next_group) == 256
+}
 
-  expect intervals == 256
+test "the longest hold on the top group adds 128 intervals to that" {
+  var gate = after_total_overload([255], capacity: 1)
+  for _ in 0..6 {
+    while gate.cutoff() == Cutoff.at(:exempt) { run_calm_interval(edit gate, []) }
+    for _ in 0..1000 { _ = gate.admit(:ordinary(255, 255)) }
+    gate.report_delay(1s)
+    _ = gate.end_interval()
+  }
+
+  expect intervals_to_recover(gate, crowd_next_group) == 256 + 128
 }
 
 // Only the latest overload's capacity is known. If that was tiny, the room grows 5% at a time.
