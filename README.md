@@ -136,7 +136,7 @@ The types' ranges, such as that a delay isn't negative, are checked wherever you
 - The hash: that groups are even, differ from one period or secret to the next, and are the same in every release.
 - The text form. Every rank is read back from its text.
 - Sharing among cores, and the defaults of the settings.
-- That last sizes, which may be out of date, never stop the importance just below the cutoff from doubling the groups that it has in. So a rush that's over costs a service with room to spare up to 9 intervals for each importance. Three that each sent 1.7 times its capacity are back in 13 intervals, or in 23 if each sent 50 times.
+- That last sizes, which may be out of date, never stop the importance just below the cutoff from doubling the groups that it has in. So a rush that's over costs a service with room to spare up to 9 intervals for each importance, unless a group is held. Three that each sent 1.7 times its capacity are back in 13 intervals, or in 23 if each sent 50 times.
 - How long steady traffic takes to get back in, when its refused requests keep arriving. From a cutoff that refuses all of 700 requests an interval, it's 9, 24 and 264 intervals for 1, 16 and 256 importances if the known capacity is 1,000. If that's only 1, it's 84, 107 and 291.
 - How the cutoff settles, and how well a hold spares those above a hot group, which are described below.
 

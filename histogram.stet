@@ -33,7 +33,13 @@ internal fn Histogram.new() -> Histogram {
   Histogram {}
 }
 
-internal fn Histogram.count_at(self, position: Int) -> Size { @counts.get(position) else 0 }
+internal fn Histogram.count_at(self, position: Int) -> Size {
+  claim if 0 <= position < exempt_position {
+    result == @refusals(Cutoff { position: position + 1 }) - @refusals(Cutoff { position })
+  }
+
+  @counts.get(position) else 0
+}
 
 internal fn Histogram.last_size_at(self, position: Int) -> Size { @last_sizes.get(position) else 0 }
 
