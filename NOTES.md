@@ -6,13 +6,16 @@ None.
 ## Rules that must always hold
 1. Under one cutoff, my request is never refused while a lower-ranked one is admitted.
 2. My group stays the same until the scheduled reshuffle.
-3. An overloaded interval never loosens the cutoff.
-4. An exempt request always passes.
+3. An overloaded or lossy interval never loosens the cutoff.
+4. An exempt request always passes, and the queue never turns one away.
 5. Overload moves the cutoff far enough to shed the needed amount, and no further.
 6. Work is refused early only if a service that it needs said that it would refuse it.
 7. Once the overload is over, everyone gets back in: as soon as README.md's table says if no group is held, and otherwise at most 128 calm intervals later.
 8. An importance that was too busy to fit is let back in a part at a time, even if its callers refuse early.
 9. A held group is never let in until its hold ends, and a hold never keeps out anyone who ranks above that group.
+10. Every request that I offer to the queue is either still waiting, or has come back exactly once: taken, refused or dropped.
+11. A full queue never drops my request to make room while it keeps a lower-ranked one.
+12. The queue's calls stay fast however long it is, and its memory doesn't grow with the number that have left it.
 
 ## Other rules
 - Everyone is reshuffled at once, at each multiple of the period since 1970. A task that spans a reshuffle keeps its place only if it keeps its rank.
@@ -21,5 +24,8 @@ None.
 - A hold is on a rank and not on a user, so it lasts across a reshuffle.
 - Exempt requests count as load, so enough of them push out everything else.
 - An overload lasts until the next calm interval, and a stall neither starts nor ends one. So an overload that follows a calm interval and then a stall has its own known capacity.
+- A lossy interval that counts as stalled doesn't start an overload either, so the few that started in it aren't taken as the known capacity.
+- A drop counts in the interval in which it's found, whenever its request arrived. Those that ending an interval finds late count in the one that's ending.
+- Reading the queue's cutoff or its size drops nobody, so the size includes late requests that no call has found yet.
 - A refused group's last size is kept however long it's refused, and across a reshuffle. An importance that grew while its callers refused it early can flood the service once, before its new size is known.
 - An importance that has arrived once counts toward the recovery for the shedder's whole life. Those that never have don't slow it, so their numbering may have gaps.
