@@ -33,6 +33,9 @@ pub data Traffic {
 
   // The mean queueing delay of those, or none if there weren't any.
   delay: Delay?,
+
+  // The requests that were admitted, in this interval or an earlier one, and then dropped.
+  dropped: Size = 0,
 }
 
 // An interval is stalled if it admitted requests but started none, so that there's no delay to

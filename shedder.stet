@@ -26,14 +26,16 @@ pub type Settings = policy.Settings
 pub type Traffic = policy.Traffic
 pub type Load = policy.Load
 
-// Guards one queue. Call `admit` as each request arrives, `report_delay` as work on it starts, and
-// `end_interval` on a timer. To share it among tasks or cores, make a locked port of it.
+// Guards one queue. Call `admit` as each request arrives, `report_delay` as work on it starts,
+// `report_drop` if it's dropped instead, and `end_interval` on a timer. To share it among tasks or
+// cores, make a locked port of it.
 pub port type Shedder {
   pub readonly settings: Settings,
   current: Cutoff = Cutoff.open(),
   arrivals: Histogram = Histogram.new(),
   started: Size = 0,
   total_delay: Delay = 0s,
+  dropped: Size = 0,
   stride: Stride = 1,
 
   // An overload lasts from an overloaded interval to the next calm one. Stalls don't affect it.
@@ -63,6 +65,7 @@ pub port type Shedder {
   claim every pub method except [report_delay, end_interval] {
     @started == old @started and @total_delay == old @total_delay
   }
+  claim every pub method except [report_drop, end_interval] { @dropped == old @dropped }
   claim every pub method except [end_interval] {
     @stride == old @stride
       and @is_in_overload == old @is_in_overload
@@ -74,7 +77,7 @@ pub port type Shedder {
 
 // Whether nothing has been counted in this interval yet.
 spec fn Shedder.is_interval_empty(self) -> Bool {
-  @arrivals.total == 0 and @started == 0 and @total_delay == 0s
+  @arrivals.total == 0 and @started == 0 and @total_delay == 0s and @dropped == 0
 }
 
 pub fn Shedder.new(settings: Settings = Settings {}) -> Shedder {
@@ -127,6 +130,14 @@ pub fn Shedder.report_delay(edit self, delay: Delay) {
   @total_delay += delay
 }
 
+// Reports that an admitted request will never start, because the queue was full or it waited too
+// long. A request that `admit` refused isn't a drop.
+pub fn Shedder.report_drop(edit self) {
+  claim @dropped == old @dropped + 1
+
+  @dropped += 1
+}
+
 // Moves the cutoff and starts a new interval. Returns what happened in the one that ended.
 pub fn Shedder.end_interval(edit self) -> Traffic {
   spec before = old @current
@@ -138,7 +149,7 @@ pub fn Shedder.end_interval(edit self) -> Traffic {
   claim never panics
   claim result.arrived == arrivals.total
   claim result.admitted == arrivals.total - arrivals.refusals(before)
-  claim result.started == old @started
+  claim result.started == old @started and result.dropped == old @dropped
 
   // The delay is the mean of those reported, rounded down to a microsecond.
   claim (result.delay is none) == (result.started == 0)
@@ -260,6 +271,7 @@ pub fn Shedder.end_interval(edit self) -> Traffic {
   @arrivals.roll_over(cutoff_in_force)
   @started = 0
   @total_delay = 0s
+  @dropped = 0
   traffic
 }
 
@@ -269,15 +281,17 @@ fn Shedder.traffic(self) -> Traffic {
     admitted: @arrivals.total - @arrivals.refused_by(@current),
     started: @started,
     delay: if @started == 0 { none } else { @total_delay / @started },
+    dropped: @dropped,
   }
 }
 
-// Nothing calls this. It's here to prove that only a full count can make these two calls panic.
+// Nothing calls this. It's here to prove that only a full count can make these calls panic.
 fn Shedder.count_request(edit self, rank: Rank, delay: Delay) {
-  require @arrivals.total < 1 << 56 and @started < 1 << 56
+  require @arrivals.total < 1 << 56 and @started < 1 << 56 and @dropped < 1 << 56
 
   claim never panics
 
   _ = @admit(rank)
   @report_delay(delay)
+  @report_drop()
 }

@@ -17,6 +17,15 @@ test "an interval reports its own traffic, and none of the last one's" {
   expect shedder.end_interval() == Traffic { arrived: 3, admitted: 2, started: 4, delay: 4ms }
 }
 
+test "an interval counts its own drops, and a refusal isn't one" {
+  var shedder = Shedder.new()
+  _ = shedder.run_interval(200, 21ms)
+  expect not shedder.admit(:ordinary(0, 0))
+  for _ in 0..3 { shedder.report_drop() }
+  expect shedder.end_interval().dropped == 3
+  expect shedder.end_interval().dropped == 0
+}
+
 test "delays that are too long to add up still count as overload" {
   var shedder = Shedder.new()
   endless = Duration.from_seconds(Int.max_value())
@@ -110,11 +119,13 @@ test "cores that share a shedder lose none of its counts" {
       _ = Gate.admit(:ordinary(0, u8(group)))
       expect Gate.admit(:exempt)
       Gate.report_delay(1s)
+      Gate.report_drop()
       Gate.end_interval()
     })
 
     intervals.push(Gate.end_interval())
     expect intervals.sum(traffic => traffic.arrived) == 6
     expect intervals.sum(traffic => traffic.started) == 3
+    expect intervals.sum(traffic => traffic.dropped) == 3
   })
 }
