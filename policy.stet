@@ -6,6 +6,7 @@ import ./rank { group_count }
 
 pub type Delay = Duration where it >= 0s
 pub type Percent = Int where 1 <= it <= 100
+pub type Tolerance = Int where 0 <= it <= 100
 
 pub data Settings {
   // An interval is overloaded if its mean queueing delay is above this.
@@ -21,6 +22,9 @@ pub data Settings {
 
   // How much one calm interval may add to its admitted requests, to find out if more will fit.
   growth_percent: Percent = 5,
+
+  // An interval is lossy if its drops are more than this percent of its drops and starts together.
+  tolerance_percent: Tolerance = 2,
 }
 
 // What happened in one interval.
@@ -36,24 +40,40 @@ pub data Traffic {
 
   // The requests that were admitted, in this interval or an earlier one, and then dropped.
   dropped: Size = 0,
+
+  // Whether it was lossy, and an earlier interval was lossy or overloaded, with no calm one since.
+  is_loss_sustained: Bool = false,
 }
 
 // An interval is stalled if it admitted requests but started none, so that there's no delay to
-// read.
+// read. So is a lossy one that may have been just a short pause.
 pub type Load = calm | overloaded | stalled
 
+pub fn Settings.is_lossy(self, dropped: Size, started: Size) -> Bool {
+  claim result == (100 * dropped > @tolerance_percent * (dropped + started))
+
+  // The drops are all on one side, since a product of the sum could overflow.
+  dropped * (100 - @tolerance_percent) > started * @tolerance_percent
+}
+
 pub fn Settings.load(self, traffic: Traffic) -> Load {
+  spec is_slow = traffic.delay is some(delay) and delay > @target_delay
+  spec is_lossy = @is_lossy(traffic.dropped, traffic.started)
+
   claim never panics
-  claim (result is :overloaded) == (traffic.delay is some(delay) and delay > @target_delay)
-  claim (result is :stalled) == (traffic.delay is none and traffic.admitted > 0)
+  claim (result is :overloaded)
+    == (is_slow or (is_lossy and traffic.started > 0 and traffic.is_loss_sustained))
+  claim (result is :stalled)
+    == (result is not :overloaded
+      and (is_lossy or (traffic.delay is none and traffic.admitted > 0)))
 
-  match traffic.delay {
-    some(delay) => if delay > @target_delay { :overloaded } else { :calm }
-
-    // A cutoff that admits nothing causes no reports, so it would never loosen if it waited for
-    // one.
-    none => if traffic.admitted == 0 { :calm } else { :stalled }
+  if traffic.delay is some(delay) and delay > @target_delay { return :overloaded }
+  if @is_lossy(traffic.dropped, traffic.started) {
+    return if traffic.started > 0 and traffic.is_loss_sustained { :overloaded } else { :stalled }
   }
+
+  // A cutoff that admits nothing causes no reports, so it would never loosen if it waited for one.
+  if traffic.delay is none and traffic.admitted > 0 { :stalled } else { :calm }
 }
 
 // How many fewer requests to admit after an overloaded interval. The workers were busy, so the

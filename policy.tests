@@ -14,6 +14,14 @@ test "silence is calm only if nothing was admitted" {
   expect defaults.load(traffic_of(1, 0, none)) == :stalled
 }
 
+test "only drops above the tolerance make an interval lossy" {
+  expect not defaults.is_lossy(dropped: 2, started: 98)
+  expect defaults.is_lossy(dropped: 2, started: 97)
+  expect not Settings { tolerance_percent: 0 }.is_lossy(dropped: 0, started: 0)
+  expect Settings { tolerance_percent: 0 }.is_lossy(dropped: 1, started: 1 << 56)
+  expect not Settings { tolerance_percent: 100 }.is_lossy(dropped: 1 << 56, started: 0)
+}
+
 test "it sheds the surplus, and a share for the backlog" {
   // An excess of 200ms is a tenth of the drain time.
   expect defaults.amount_to_shed(traffic_of(1300, 1000, 220ms)) == 300 + 100

@@ -22,6 +22,7 @@ pub type Period = groups.Period
 pub type Groups = groups.Groups
 pub type Delay = policy.Delay
 pub type Percent = policy.Percent
+pub type Tolerance = policy.Tolerance
 pub type Settings = policy.Settings
 pub type Traffic = policy.Traffic
 pub type Load = policy.Load
@@ -40,6 +41,9 @@ pub port type Shedder {
 
   // An overload lasts from an overloaded interval to the next calm one. Stalls don't affect it.
   is_in_overload: Bool = false,
+
+  // Whether an interval has been lossy or overloaded, with no calm one since.
+  is_strained: Bool = false,
 
   // The most requests that started in an interval of the latest overload. Its last interval alone
   // would be too low, since the queue may have run dry partway through.
@@ -69,6 +73,7 @@ pub port type Shedder {
   claim every pub method except [end_interval] {
     @stride == old @stride
       and @is_in_overload == old @is_in_overload
+      and @is_strained == old @is_strained
       and @known_capacity == old @known_capacity
       and @holds == old @holds
       and @calm_run == old @calm_run
@@ -84,7 +89,7 @@ pub fn Shedder.new(settings: Settings = Settings {}) -> Shedder {
   claim never panics
   claim result.cutoff() == Cutoff.open()
   claim result.settings == settings and result.is_interval_empty()
-  claim not result.is_in_overload and result.known_capacity == 0
+  claim not result.is_in_overload and not result.is_strained and result.known_capacity == 0
   claim result.holds.latest is none and result.holds.calm_cutoff == Cutoff.open()
   claim every importance: Importance { not result.arrivals.has_seen(importance) }
   claim every position: Position { result.arrivals.last_size_at(position) == 0 }
@@ -144,12 +149,14 @@ pub fn Shedder.end_interval(edit self) -> Traffic {
   spec arrivals = old @arrivals
   spec its_room = (old @settings).room_to_grow(result, old @known_capacity)
   spec its_floor = (old @holds).floor(arrivals, its_room)
+  spec is_lossy = (old @settings).is_lossy(old @dropped, old @started)
 
   claim terminates
   claim never panics
   claim result.arrived == arrivals.total
   claim result.admitted == arrivals.total - arrivals.refusals(before)
   claim result.started == old @started and result.dropped == old @dropped
+  claim result.is_loss_sustained == (is_lossy and old @is_strained)
 
   // The delay is the mean of those reported, rounded down to a microsecond.
   claim (result.delay is none) == (result.started == 0)
@@ -162,6 +169,11 @@ pub fn Shedder.end_interval(edit self) -> Traffic {
 
   // Overload never lets in a request that was being refused.
   claim if old @started > 0 and old @total_delay / old @started > @settings.target_delay {
+    every rank: Rank { before.admits(rank) or not @cutoff().admits(rank) }
+  }
+
+  // Nor does a lossy interval, whatever its kind.
+  claim if is_lossy {
     every rank: Rank { before.admits(rank) or not @cutoff().admits(rank) }
   }
 
@@ -227,6 +239,12 @@ pub fn Shedder.end_interval(edit self) -> Traffic {
     :calm | :stalled => old @known_capacity
   }
 
+  claim @is_strained == match @settings.load(result) {
+    :overloaded => true
+    :calm => false
+    :stalled => is_lossy or old @is_strained
+  }
+
   // Every calm interval counts toward recovery.
   claim match @settings.load(result) {
     :overloaded => @calm_run == CalmRun {}
@@ -250,6 +268,7 @@ pub fn Shedder.end_interval(edit self) -> Traffic {
       @stride = 1
       @calm_run = proof_only(CalmRun {})
       @is_in_overload = true
+      @is_strained = true
     }
     :calm => {
       room = @settings.room_to_grow(traffic, @known_capacity)
@@ -264,8 +283,9 @@ pub fn Shedder.end_interval(edit self) -> Traffic {
       @holds = @holds.after_calm(@arrivals, room, cutoff_in_force)
       @stride = policy.next_stride(@stride, traffic, @known_capacity)
       @is_in_overload = false
+      @is_strained = false
     }
-    :stalled => {}
+    :stalled => if @settings.is_lossy(@dropped, @started) { @is_strained = true }
   }
 
   @arrivals.roll_over(cutoff_in_force)
@@ -282,6 +302,7 @@ fn Shedder.traffic(self) -> Traffic {
     started: @started,
     delay: if @started == 0 { none } else { @total_delay / @started },
     dropped: @dropped,
+    is_loss_sustained: @is_strained and @settings.is_lossy(@dropped, @started),
   }
 }
 

@@ -88,6 +88,17 @@ test "a new overload replaces the known capacity, even if it begins with a stall
   expect shedder.known_capacity == 90
 }
 
+test "a lossy interval that counts as stalled doesn't carry on the last overload" {
+  var shedder = Shedder.new()
+  _ = shedder.run_interval(200, 1s)
+  _ = shedder.run_interval(200, 0s)
+  for (started, known) in [(150, 200), (90, 90)] {
+    for _ in 0..50 { shedder.report_drop() }
+    _ = shedder.run_interval(started, 0s)
+    expect shedder.known_capacity == known
+  }
+}
+
 test "a service that stalls and comes back slower isn't flooded for its old capacity" {
   var shedder = Shedder.new()
   _ = shedder.run_interval(250, 21ms)

@@ -23,6 +23,7 @@ type Model {
   lowest_admitted: Place = lowest,
   arrivals: List<Place> = [],
   delays: List<Int> = [],
+  drops: Int = 0,
   importances: Set<Int> = Set(),
 
   // The arrivals of each group from the last interval that admitted it.
@@ -31,6 +32,9 @@ type Model {
   // How many requests started in each interval of the latest overload.
   latest_overload: List<Int> = [],
   calm_intervals: Int = 0,
+
+  // For each interval since the last calm one, whether it was lossy or overloaded.
+  troubles: List<Bool> = [],
   stride: Int = 1,
 
   // Where the latest calm interval moved the cutoff from, and to.
@@ -55,17 +59,24 @@ fn Model.end_interval(edit self) -> Traffic {
   admitted = @arrivals.count(place => place >= cutoff)
   started = @delays.size
   delay: Duration? = if started == 0 { none } else { @delays.sum() / started * 1us }
+  is_lossy = @drops * 100 > @settings.tolerance_percent * (@drops + started)
+  is_loss_sustained = is_lossy and @troubles.has(true)
+  @troubles.push(is_lossy)
   if delay is some(mean) and mean > @settings.target_delay {
     @shed(admitted, started, excess: mean - @settings.target_delay)
-  } else if started > 0 or admitted == 0 {
+  } else if is_loss_sustained and started > 0 {
+    @shed(admitted, started, excess: 0s)
+  } else if not is_lossy and (started > 0 or admitted == 0) {
     @let_back_in(admitted)
   }
 
-  traffic = Traffic { arrived: @arrivals.size, admitted, started, delay }
+  arrived = @arrivals.size
+  traffic = Traffic { arrived, admitted, started, delay, dropped: @drops, is_loss_sustained }
   @last_admitted.retain(place => place < cutoff)
   @last_admitted.extend(@arrivals.filter(place => place >= cutoff))
   @arrivals.clear()
   @delays.clear()
+  @drops = 0
   traffic
 }
 
@@ -96,6 +107,7 @@ fn Model.shed(edit self, admitted: Int, started: Int, excess: Duration) {
 
   if @calm_intervals > 0 { @latest_overload.clear() }
   @latest_overload.push(started)
+  @troubles.push(true)
   @calm_intervals = 0
   @stride = 1
 }
@@ -135,6 +147,7 @@ fn Model.let_back_in(edit self, admitted: Int) {
   @calm_move = (before, @lowest_admitted)
   @time_served += 1
   if @remembered is some(place) and place >= before { @remembered = none }
+  @troubles.clear()
   @calm_intervals += 1
   @stride = min(if unused * 10 > capacity { @stride * 2 } else { @stride + 1 }, 256)
 }
@@ -150,7 +163,7 @@ fn Model.is_near(self, place: Place) -> Bool {
 type Weather = overloaded | borderline | calm | stalled | silent
 
 // The shape of the traffic for a stretch of intervals.
-type Spell { weather: Weather, arrivals: Int, capacity: Int, refuses_early: Bool }
+type Spell { weather: Weather, arrivals: Int, capacity: Int, refuses_early: Bool, drops: Int = 0 }
 
 // Makes each call on both the shedder and the model, and expects the same answer.
 type Run { gate: Shedder, model: Model, importances: List<Int>, rng: random.Rng }
@@ -162,6 +175,7 @@ fn Run.new(seed: u64) -> Run {
     drain_time: pick(edit rng, [1us, 333_333us, 2s, 2s, 1h]),
     max_shed_percent: pick(edit rng, [1, 33, 50, 50, 100]),
     growth_percent: pick(edit rng, [1, 5, 5, 40, 100]),
+    tolerance_percent: pick(edit rng, [0, 2, 2, 50, 100]),
   }
 
   importances = rng.sample([0, 1, 2, 100, 254, 255], rng.between(1, 4))
@@ -210,22 +224,38 @@ fn Run.interval(edit self, spell: Spell) {
     }
   }
 
+  for _ in 0..@rng.between(0, spell.drops) {
+    @gate.report_drop()
+    @model.drops += 1
+  }
+
   expect @gate.end_interval() == @model.end_interval()
   expect @gate.cutoff() == Cutoff.at(rank_of(@model.lowest_admitted))
 }
 
-test "a shedder agrees with a plain model through 60 spells of traffic" (seed: u64) {
-  var run = Run.new(seed)
+// Each spell has up to one of `drops` in each of its intervals.
+fn Run.sixty_spells(edit self, drops: [Int]) {
   for _ in 0..60 {
     spell = Spell {
-      weather: pick(edit run.rng, Weather.all),
-      arrivals: run.rng.below(pick(edit run.rng, [4, 30, 120])),
-      capacity: pick(edit run.rng, [1, 10, 100]),
-      refuses_early: run.rng.chance(0.3),
+      weather: pick(edit @rng, Weather.all),
+      arrivals: @rng.below(pick(edit @rng, [4, 30, 120])),
+      capacity: pick(edit @rng, [1, 10, 100]),
+      refuses_early: @rng.chance(0.3),
+      drops: pick(edit @rng, drops),
     }
 
-    for _ in 0..pick(edit run.rng, [1, 1, 1, 2, 3, 12]) { run.interval(spell) }
+    for _ in 0..pick(edit @rng, [1, 1, 1, 2, 3, 12]) { @interval(spell) }
   }
+}
+
+test "a shedder agrees with a plain model through 60 spells of traffic" (seed: u64) {
+  var run = Run.new(seed)
+  run.sixty_spells(drops: [0])
+}
+
+test "a shedder agrees with the model when some of those spells drop requests" (seed: u64) {
+  var run = Run.new(seed)
+  run.sixty_spells(drops: [0, 0, 1, 3, 100])
 }
 
 // Up to three groups send a number of requests that's near the limits for a hold. An interval that
