@@ -1,0 +1,105 @@
+// A queue with its own shedder. It drops by rank when it's full, and drops what has waited too
+// long.
+
+pub module
+
+// A server shares a queue among its requests, where a panic would end the process.
+must only panic explicitly
+
+import ./line { Line, Waiting }
+import ./shedder { Cutoff, Period, Rank, Settings, Shedder, Traffic }
+
+pub type Limit = Int where it >= 1
+pub type Reason = refused | full | late
+
+// A request that the service won't work on, and still has to answer.
+pub data TurnedAway<Request: Owned> { request: Request, rank: Rank, reason: Reason }
+
+// Call `offer` as each request arrives, `take` when a worker is free, and `end_interval` on a
+// timer. Each returns the requests that it turned away, with the late ones first, oldest first. To
+// share it among tasks or cores, make a locked port of it.
+pub port type RequestQueue<Request: Owned> {
+  pub readonly limit: Limit,
+  pub readonly longest_wait: Period,
+  gate: Shedder,
+  line: Line<Request> = Line.new(),
+
+  // The latest time that was passed. Cores read the clock before they get the lock, so their times
+  // can arrive out of order.
+  latest: MonotonicTime = MonotonicTime.distant_past(),
+}
+
+pub fn RequestQueue.new(
+  limit: Limit,
+  longest_wait: Period,
+  settings: Settings = Settings {},
+) -> RequestQueue<Request> {
+  RequestQueue { limit, longest_wait, gate: Shedder.new(settings) }
+}
+
+// Send this with each response, including refusals, so that callers can refuse doomed work early.
+pub fn RequestQueue.cutoff(self) -> Cutoff { @gate.cutoff() }
+
+// How many requests are waiting.
+pub fn RequestQueue.size(self) -> Size { @line.size() }
+
+// Counts an arrival, which joins the back if it's admitted. If that's one too many, the
+// lowest-ranked request is dropped, which may be this one.
+pub fn RequestQueue.offer(
+  edit self,
+  take request: Request,
+  rank: Rank,
+  now: MonotonicTime,
+) -> List<TurnedAway<Request>> {
+  var turned_away = @advance_to(now)
+  if not @gate.admit(rank) {
+    turned_away.push(TurnedAway { request, rank, reason: :refused })
+    return turned_away
+  }
+
+  @line.join(Waiting { request, rank, since: @latest })
+  if @line.size() > @limit and take @line.pop_lowest() is some(lowest) {
+    @gate.report_drop()
+    turned_away.push(turn_away(lowest, :full))
+  }
+
+  turned_away
+}
+
+// Gives the oldest request, or none if nobody's waiting. Start work on it at once, since its wait
+// is reported as its delay.
+pub fn RequestQueue.take(edit self, now: MonotonicTime) -> (Request?, List<TurnedAway<Request>>) {
+  late = @advance_to(now)
+  oldest = @line.pop_oldest() else return (none, late)
+  @gate.report_delay(@latest - oldest.since)
+  (take oldest.request, late)
+}
+
+// Moves the cutoff, which removes nobody who's waiting, and starts a new interval. Returns what
+// happened in the one that ended, which includes this call's drops.
+pub fn RequestQueue.end_interval(
+  edit self,
+  now: MonotonicTime,
+) -> (Traffic, List<TurnedAway<Request>>) {
+  late = @advance_to(now)
+  (@gate.end_interval(), late)
+}
+
+// Moves the time on, and drops the requests that are then late.
+fn RequestQueue.advance_to(edit self, now: MonotonicTime) -> List<TurnedAway<Request>> {
+  @latest = max(@latest, now)
+  var late = List<TurnedAway<Request>>()
+  loop {
+    waiting = @line.pop_late(@longest_wait, @latest) else return late
+    @gate.report_drop()
+    late.push(turn_away(waiting, :late))
+  }
+}
+
+fn turn_away<Request: Owned>(
+  take waiting: Waiting<Request>,
+  reason: Reason,
+) -> TurnedAway<Request> {
+  Waiting { request, rank, .. } = take waiting
+  TurnedAway { request, rank, reason }
+}

@@ -1,0 +1,126 @@
+import cores
+
+fn at(importance: u8, group: u8) -> Rank { :ordinary(importance, group) }
+
+// Time stands still in a test that doesn't wait.
+fn after(elapsed: Duration) -> MonotonicTime { Clock.monotonic() + elapsed }
+
+fn describe(turned_away: [TurnedAway<Text>]) -> Text {
+  turned_away.map(away => "{away.request} {away.reason}").join(", ")
+}
+
+// Each step returns what it handed back, as text.
+type Scene { queue: RequestQueue<Text> }
+
+fn Scene.new(limit: Limit) -> Scene { Scene { queue: RequestQueue.new(limit, longest_wait: 1s) } }
+
+fn Scene.offer(edit self, name: Str, rank: Rank, time: Duration = 0s) -> Text {
+  describe(@queue.offer(name, rank, after(time)))
+}
+
+// Takes a request at a time when nobody is late.
+fn Scene.take(edit self, time: Duration = 0s) -> Text {
+  (request, late) = @queue.take(after(time))
+  expect late.is_empty()
+  request else "none"
+}
+
+fn Scene.end_interval(edit self, time: Duration) -> (Traffic, Text) {
+  (traffic, late) = @queue.end_interval(after(time))
+  (traffic, describe(late))
+}
+
+test "a full queue drops its lowest rank, and the newest among equals" {
+  var scene = Scene.new(limit: 3)
+  for (name, group) in [("a", 5), ("b", 9), ("c", 5)] {
+    expect scene.offer(name, at(0, u8(group))) == ""
+  }
+
+  expect scene.offer("d", at(1, 0)) == "c full"
+  expect scene.offer("e", at(0, 5)) == "e full"
+  expect scene.offer("f", at(0, 6)) == "a full"
+  for name in ["b", "d", "f", "none"] { expect scene.take() == name }
+}
+
+test "exempt requests count toward the limit, but are never dropped" {
+  var scene = Scene.new(limit: 2)
+  expect scene.offer("a", at(255, 255)) == ""
+  expect scene.offer("x", :exempt) == ""
+  expect scene.offer("y", :exempt) == "a full"
+  expect scene.offer("z", :exempt) == ""
+  expect scene.queue.size() == 3
+  expect scene.offer("b", at(255, 255)) == "b full"
+  for name in ["x", "y", "z"] { expect scene.take(1h) == name }
+}
+
+test "a request is late only after the longest wait, and time never goes back" {
+  var scene = Scene.new(limit: 2)
+  expect scene.offer("a", at(0, 0), 0ms) == ""
+  expect scene.offer("b", at(0, 0), 400ms) == ""
+  expect scene.offer("c", at(0, 0), 1000ms) == "c full"
+  expect scene.offer("d", at(0, 0), 1001ms) == "a late"
+  expect scene.take(900ms) == "b"
+  (traffic, late) = scene.end_interval(3s)
+  expect late == "d late"
+  expect traffic == Traffic { arrived: 4, admitted: 4, started: 1, dropped: 3, delay: 601ms }
+}
+
+test "moving the cutoff removes nobody, and a refusal comes after the late ones" {
+  var scene = Scene.new(limit: 10)
+  for name in ["a", "b", "c", "d"] { expect scene.offer(name, at(0, 0)) == "" }
+  expect scene.take(100ms) == "a"
+  expect scene.end_interval(100ms).1 == ""
+  expect scene.queue.cutoff() == Cutoff.at(at(0, 1))
+  expect scene.take(200ms) == "b"
+  expect scene.offer("e", at(0, 0), 1001ms) == "c late, d late, e refused"
+  (traffic, _) = scene.end_interval(1001ms)
+  expect (traffic.arrived, traffic.admitted, traffic.started, traffic.dropped) == (1, 0, 1, 2)
+}
+
+test "a take hands back the late ones, whether or not anyone is left" {
+  var scene = Scene.new(limit: 10)
+  _ = scene.offer("a", at(0, 0), 0s)
+  _ = scene.offer("b", at(0, 0), 1s)
+  (time, taken, expected) = each((2s, "b", "a late"), (3s, "none", "a late, b late"))
+  (request, late) = scene.queue.take(after(time))
+  expect (request else "none") == taken and describe(late) == expected
+}
+
+test "the earliest and latest times can be passed" {
+  var queue = RequestQueue<Text>.new(limit: Int.max_value(), longest_wait: 1h)
+  _ = queue.offer("a", at(0, 0), MonotonicTime.distant_past())
+  _ = queue.offer("x", :exempt, MonotonicTime.distant_past())
+  (request, late) = queue.take(MonotonicTime.distant_future())
+  expect request == "x" and describe(late) == "a late"
+}
+
+unique type Reply { id: Int }
+
+test "it holds values that can't be copied" {
+  var queue = RequestQueue<Reply>.new(limit: 1, longest_wait: 1s)
+  _ = queue.offer(Reply { id: 1 }, at(0, 0), after(0s))
+  expect queue.offer(Reply { id: 2 }, at(0, 1), after(0s))[0].request.id == 1
+  expect queue.take(after(0s)).0?.id == 2
+}
+
+locked port Requests = RequestQueue<Int>
+
+test "cores that share a queue get each request back exactly once" {
+  simulate(only: [], () => with Requests = RequestQueue<Int>.new(limit: 2, longest_wait: 1s) {
+    by_core = cores.map([0, 1, 2], core => {
+      now = after(600ms * core)
+      var turned_away = Requests.offer(core, at(0, u8(core)), now)
+      turned_away.append(Requests.offer(core + 3, at(1, 0), now))
+      (taken, late) = Requests.take(now)
+      turned_away.append(late)
+      turned_away.append(Requests.end_interval(now).1)
+      var back = turned_away.map(away => away.request)
+      if taken is some(request) { back.push(request) }
+      back
+    })
+
+    left = Requests.end_interval(after(1h)).1.map(away => away.request)
+    expect (by_core.flat_map(back => back) + left).sorted() == [0, 1, 2, 3, 4, 5]
+    expect Requests.size() == 0
+  })
+}
