@@ -1,0 +1,96 @@
+// Compares a queue with a plain list that's searched from end to end, over long drawn runs of
+// calls. The list reports to a plain shedder, which model.tests checks.
+
+import random
+import request_queue { Reason, RequestQueue, TurnedAway }
+import shedder { Rank, Settings, Shedder }
+
+// A rank as (importance, group), which tuples put in the right order.
+type Place = (Int, Int)
+
+const exempt: Place = (256, 0)
+const places: List<Place> = [(0, 0), (0, 1), (0, 255), (1, 0), (255, 255), exempt]
+
+fn rank_of(place: Place) -> Rank {
+  if place == exempt { :exempt } else { :ordinary(u8(place.0), u8(place.1)) }
+}
+
+// The model's times are in microseconds.
+type Job { id: Int, place: Place, offered_at: Int }
+
+fn Job.turned_away(self, reason: Reason) -> TurnedAway<Int> {
+  TurnedAway { request: @id, rank: rank_of(@place), reason }
+}
+
+type Model {
+  limit: Int,
+  longest_wait: Int,
+  gate: Shedder,
+  jobs: List<Job> = [],
+  now: Int = Int.min_value(),
+}
+
+fn Model.drop_late(edit self, now: Int) -> List<TurnedAway<Int>> {
+  if now > @now { @now = now }
+  late = @jobs.filter(job => job.place != exempt and @now - job.offered_at > @longest_wait)
+  @jobs.retain(job => not late.has(job))
+  for _ in late { @gate.report_drop() }
+  late.map(job => job.turned_away(:late))
+}
+
+fn Model.offer(edit self, id: Int, place: Place, now: Int) -> List<TurnedAway<Int>> {
+  late = @drop_late(now)
+  job = Job { id, place, offered_at: @now }
+  if not @gate.admit(rank_of(place)) { return late + [job.turned_away(:refused)] }
+  @jobs.push(job)
+  var lowest = 0
+  for index, other in @jobs {
+    if other.place <= @jobs[lowest].place { lowest = index }
+  }
+
+  if @jobs.size <= @limit or @jobs[lowest].place == exempt { return late }
+  @gate.report_drop()
+  late + [@jobs.remove(lowest).turned_away(:full)]
+}
+
+fn Model.take(edit self, now: Int) -> (Int?, List<TurnedAway<Int>>) {
+  late = @drop_late(now)
+  if @jobs.is_empty() { return (none, late) }
+  job = @jobs.remove(0)
+  @gate.report_delay((@now - job.offered_at) * 1us)
+  (job.id, late)
+}
+
+fn pick<T: Copy>(edit rng: random.Rng, choices: [T]) -> T { choices[rng.below(choices.size)] }
+
+test "a queue agrees with a plain list through 1,000 calls" (seed: u64) {
+  var rng = random.new(seed)
+  limit = pick(edit rng, [1, 2, 5, 40])
+  longest_wait = pick(edit rng, [1, 4, 30, 1000])
+  settings = Settings {
+    target_delay: pick(edit rng, [2us, 20ms]),
+    tolerance_percent: pick(edit rng, [0, 2, 50, 100]),
+  }
+
+  var queue = RequestQueue<Int>.new(limit, longest_wait * 1us, settings)
+  var model = Model { limit, longest_wait, gate: Shedder.new(settings) }
+  in_use = rng.sample(places, rng.between(1, places.size))
+  offer_chance = pick(edit rng, [0.3, 0.5, 0.8])
+  var micros = 0
+  for id in 0..1000 {
+    // The time often stands still, and sometimes goes back or jumps.
+    micros += if rng.chance(0.02) { rng.below(50) } else { pick(edit rng, [-2, 0, 0, 0, 1, 1, 2]) }
+    now = Clock.monotonic() + micros * 1us
+    if rng.chance(0.03) {
+      late = model.drop_late(micros)
+      expect queue.end_interval(now) == (model.gate.end_interval(), late)
+    } else if rng.chance(offer_chance) {
+      place = pick(edit rng, in_use)
+      expect queue.offer(id, rank_of(place), now) == model.offer(id, place, micros)
+    } else {
+      expect queue.take(now) == model.take(micros)
+    }
+
+    expect queue.size() == model.jobs.size and queue.cutoff() == model.gate.cutoff()
+  }
+}
