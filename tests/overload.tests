@@ -1,6 +1,7 @@
 // Runs the package in front of a simulated queue, to see that the cutoff settles where it should.
 
 import random
+import request_queue { RequestQueue }
 import shedder { Cutoff, Groups, Rank, Shedder, Traffic }
 
 const tick = 10ms
@@ -69,12 +70,17 @@ fn Service.receive_request(edit self) {
   if @gate.admit(rank) and not is_full { @queue.push_back(@now) }
 }
 
-// Runs one interval a second, with requests arriving at an uneven pace around `rate`.
+// Requests arrive at an uneven pace around `rate`.
+fn Service.draw_arrivals_in_tick(edit self, rate: Size) -> Int {
+  rate / ticks_per_second + @rng.below(7) - 3
+}
+
+// Runs one interval a second.
 fn Service.run(edit self, seconds: Size, rate: Size) -> List<Traffic> {
   var intervals = List<Traffic>()
   for _ in 0..seconds {
     for _ in 0..ticks_per_second {
-      for _ in 0..rate / ticks_per_second + @rng.below(7) - 3 { @receive_request() }
+      for _ in 0..@draw_arrivals_in_tick(rate) { @receive_request() }
       for _ in 0..capacity / ticks_per_second {
         queued_at = @queue.pop_front() else break
         @gate.report_delay(@now - queued_at)
@@ -210,7 +216,7 @@ test "wherever a runaway group ranks, those above it are seldom refused" (seed: 
 }
 
 // The short queue drops half of the requests, whatever their rank, but no wait reaches the target.
-test "overload is only noticed if the queue can hold more than the target delay" {
+test "if drops aren't reported, a queue shows an overload only if it holds the target delay" {
   (queue_limit, is_noticed) = each((20, false), (100, true))
   var service = Service { callers_refuse_early: false, queue_limit }
   last = service.run(30, rate: 2000)[29]
@@ -245,4 +251,91 @@ test "capacity isn't left unused for long after a backlog drains" {
   var service = Service { callers_refuse_early: each(false, true) }
   intervals = service.run(45, rate: each(2000, 5000))
   expect intervals.count(traffic => traffic.started < capacity * 8 / 10) <= 7
+}
+
+// The same service, with the package's queue in place of its own queue and shedder.
+type QueuedService {
+  service: Service,
+  queue: RequestQueue<()>,
+
+  // The workers do nothing from the first of these times until the second.
+  pause: (Duration, Duration) = (0s, 0s),
+  important_turned_away: Int = 0,
+}
+
+fn QueuedService.new(limit: Int, callers_refuse_early: Bool, seed: u64 = 1) -> QueuedService {
+  QueuedService {
+    service: Service { callers_refuse_early, rng: random.new(seed) },
+    queue: RequestQueue.new(limit, longest_wait: 1s),
+  }
+}
+
+fn QueuedService.elapsed(self) -> Duration { @service.now - Moment.epoch() }
+
+fn QueuedService.now(self) -> MonotonicTime { MonotonicTime.distant_past() + @elapsed() }
+
+fn QueuedService.turn_away(edit self, ranks: [Rank]) {
+  @important_turned_away += ranks.count(rank => rank is :ordinary(200, _))
+}
+
+fn QueuedService.receive_request(edit self) {
+  rank = @service.draw_rank()
+  if @service.callers_refuse_early and not @queue.cutoff().admits(rank) {
+    @turn_away([rank])
+  } else {
+    @turn_away(@queue.offer((), rank, @now()).map(away => away.rank))
+  }
+}
+
+fn QueuedService.run(edit self, seconds: Size, rate: Size) -> List<Traffic> {
+  var intervals = List<Traffic>()
+  for _ in 0..seconds {
+    for _ in 0..ticks_per_second {
+      for _ in 0..@service.draw_arrivals_in_tick(rate) { @receive_request() }
+      if not (@pause.0 <= @elapsed() < @pause.1) {
+        for _ in 0..capacity / ticks_per_second {
+          @turn_away(@queue.take(@now()).1.map(away => away.rank))
+        }
+      }
+
+      @service.now += tick
+    }
+
+    (traffic, late) = @queue.end_interval(@now())
+    @turn_away(late.map(away => away.rank))
+    intervals.push(traffic)
+  }
+
+  intervals
+}
+
+test "with a queue of 15 at twice the capacity, few are dropped and none that are important" {
+  var queued = QueuedService.new(15, callers_refuse_early: each(false, true), seed: each(1, 2, 3))
+  _ = queued.run(60, rate: 2000)
+  queued.important_turned_away = 0
+  settled = queued.run(60, rate: 2000)
+  admitted = settled.sum(traffic => traffic.admitted)
+  dropped = settled.sum(traffic => traffic.dropped)
+  started = settled.sum(traffic => traffic.started)
+  expect queued.important_turned_away == 0
+  expect dropped * 100 <= admitted * 5
+  expect started >= 60 * capacity * 85 / 100
+}
+
+// README.md gives these figures.
+test "a very short queue leaves the service partly idle" {
+  (limit, expected_percent) = each((5, 26), (10, 72), (15, 92), (100, 98))
+  var queued = QueuedService.new(limit, callers_refuse_early: each(false, true))
+  _ = queued.run(60, rate: 2000)
+  busy_percent = 100 * queued.run(60, rate: 2000).sum(traffic => traffic.started) / (60 * capacity)
+  expect busy_percent == expected_percent
+}
+
+test "a pause sheds nobody if it's within one interval, but does if it spans two" {
+  (start, does_shed) = each((2.2s, false), (2.85s, true))
+  var queued = QueuedService.new(15, callers_refuse_early: false)
+  queued.pause = (start, start + 300ms)
+  intervals = queued.run(8, rate: 700)
+  expect intervals.sum(traffic => traffic.dropped) > 150
+  expect intervals.any(traffic => traffic.admitted < traffic.arrived) == does_shed
 }
