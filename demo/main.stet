@@ -1,7 +1,7 @@
 // A service that can take about 1,000 requests a second gets 1,500 for three seconds.
 
-import semaphore { Semaphore }
-import shedder { Groups, Importance, Rank, Shedder }
+import request_queue { RequestQueue, TurnedAway }
+import shedder { Groups, Importance, Rank }
 import tasks
 
 const browsing: Importance = 0
@@ -10,25 +10,42 @@ const checkout: Importance = 1
 const interval = 250ms
 const requests_each_second = [600, 1500, 1500, 1500, 600, 600, 600]
 
-locked port Gate = Shedder
-shared port Workers = Semaphore
+// A request is just its number here. A real service would queue what it needs to respond.
+locked port Requests = RequestQueue<Int>
 
-fn handle(rank: Rank) {
-  if not Gate.admit(rank) { return }  // A real service would respond with a 503.
-  queued_at = Clock.monotonic()
-  semaphore.with_permit(Workers, () => {
-    Gate.report_delay(Clock.monotonic() - queued_at)
-    _ = tasks.sleep(10ms)  // This stands for the work.
-  })
+const request_offered = tasks.Notify.new()
+
+// A real service would respond to each of these with a 503.
+fn apologize(_turned_away: [TurnedAway<Int>]) {}
+
+fn receive(request: Int, rank: Rank) {
+  apologize(Requests.offer(request, rank, Clock.monotonic()))
+  request_offered.wake_all()
+}
+
+fn take_request() -> Int? {
+  (request, late) = Requests.take(Clock.monotonic())
+  apologize(late)
+  request
+}
+
+fn run_workers() {
+  tasks.workers(
+    max_tasks: 10,
+    () => request_offered.wait_for_item(take_request),
+    _request => {
+      _ = tasks.sleep(10ms)  // This stands for the work.
+    },
+  )
 }
 
 fn move_cutoff_on_a_timer() {
   while tasks.sleep(interval) is :woke {
-    traffic = Gate.end_interval()
+    (traffic, late) = Requests.end_interval(Clock.monotonic())
+    apologize(late)
+    counts = "admitted {traffic.admitted} of {traffic.arrived}, dropped {traffic.dropped}"
     wait = if traffic.delay is some(delay) { "waited {delay.ms()}ms" } else { "none started" }
-    Console.print(
-      "admitted {traffic.admitted} of {traffic.arrived}, {wait}, cutoff {Gate.cutoff()}"
-    )
+    Console.print("{counts}, {wait}, cutoff {Requests.cutoff()}")
   }
 }
 
@@ -41,15 +58,15 @@ fn send_requests(groups: Groups) {
   tasks.each_index(arrivals.size, max_tasks: tasks.unlimited, n => {
     _ = tasks.sleep(arrivals[n])
     importance = if n % 10 == 0 { checkout } else { browsing }
-    handle(groups.rank(importance, "user {n % 997}", Clock.now()))
+    receive(n, groups.rank(importance, "user {n % 997}", Clock.now()))
   })
 }
 
 fn main() {
   // A real service reads this from a secret setting, which is the same on each of its machines.
   groups = Groups.new("demo secret")
-  with Gate = Shedder.new(), Workers = Semaphore.new(10) {
-    _ = tasks.race(move_cutoff_on_a_timer, () => {
+  with Requests = RequestQueue<Int>.new(limit: 15, longest_wait: 1s) {
+    _ = tasks.race(move_cutoff_on_a_timer, run_workers, () => {
       send_requests(groups) catch why { Log.line("stopped early: {why}") }
     })
   }
