@@ -18,6 +18,39 @@ internal type Line<Request: Owned> {
   drop_order: SortedMap<(Int, Int), ()> = SortedMap.new(),
   next_ticket: Ticket = 0,
 }
+  claim @ordinary.is_valid() and @exempt.is_valid() and @drop_order.is_valid()
+  claim every entry in @exempt.entries() {
+    entry.key < @next_ticket and entry.value.rank is :exempt
+  }
+  claim every entry in @ordinary.entries() {
+    entry.key < @next_ticket and entry.value.rank is not :exempt
+  }
+
+  // The drop order has a key for each ordinary request that's waiting, and no others.
+  claim @drop_order.size == @ordinary.size
+  claim every entry in @ordinary.entries() {
+    @drop_order.has(drop_key(entry.value.rank, entry.key))
+  }
+  claim every entry in @drop_order.entries() {
+    0 <= -entry.key.1 < @next_ticket
+      and @ordinary.get(-entry.key.1) is some(waiting)
+      and waiting.rank.position() == entry.key.0
+  }
+
+// How many of those who are waiting are just like this one. A service may queue equal values.
+internal spec fn Line.count_of(self, waiting: Waiting<Request>) -> Int {
+  @ordinary.entries().count(entry => identical(entry.value, waiting))
+    + @exempt.entries().count(entry => identical(entry.value, waiting))
+}
+
+internal spec fn Line.has(self, waiting: Waiting<Request>) -> Bool { @count_of(waiting) > 0 }
+
+// Whether this is what's left of `before` once `gone` has left it.
+internal spec fn Line.is_rest_of(self, before: Line<Request>, gone: Waiting<Request>?) -> Bool {
+  @size() == before.size() - Int(gone is not none) and every waiting: Waiting<Request> {
+    @count_of(waiting) == before.count_of(waiting) - Int(identical(gone, some(waiting)))
+  }
+}
 
 // These keys sort by rank, and put the newest first among equal ranks.
 fn drop_key(rank: Rank, ticket: Ticket) -> (Int, Int) { (rank.position(), -ticket) }
@@ -27,6 +60,12 @@ internal fn Line.new() -> Line<Request> { Line {} }
 internal fn Line.size(self) -> Size { @ordinary.size + @exempt.size }
 
 internal fn Line.join(edit self, take waiting: Waiting<Request>) {
+  claim every other: Waiting<Request> {
+    @count_of(other) == (old self).count_of(other) + Int(identical(other, old waiting))
+  }
+
+  claim @size() == (old self).size() + 1
+
   ticket = @next_ticket
   @next_ticket += 1
   if waiting.rank is :exempt {
@@ -38,6 +77,9 @@ internal fn Line.join(edit self, take waiting: Waiting<Request>) {
 }
 
 internal fn Line.pop_oldest(edit self) -> Waiting<Request>? {
+  claim @is_rest_of(old self, gone: result)
+  claim (result is none) == ((old self).size() == 0)
+
   if @ordinary.first() is some(first)
       and not (@exempt.first() is some(exempt) and exempt.key < first.key) {
     return @remove_ordinary(first.key)
@@ -53,6 +95,9 @@ internal fn Line.pop_late(
   longest_wait: Duration,
   now: MonotonicTime,
 ) -> Waiting<Request>? {
+  claim @is_rest_of(old self, gone: result)
+  claim if result is some(late) { late.rank is not :exempt and now - late.since > longest_wait }
+
   first = try @ordinary.first()
   if now - first.value.since <= longest_wait { return none }
   @remove_ordinary(first.key)
@@ -60,11 +105,21 @@ internal fn Line.pop_late(
 
 // Removes the newest of the lowest-ranked requests, unless they're all exempt.
 internal fn Line.pop_lowest(edit self) -> Waiting<Request>? {
+  claim @is_rest_of(old self, gone: result)
+  claim if result is some(gone) { gone.rank is not :exempt }
+  claim every kept: Waiting<Request> {
+    if @has(kept) {
+      if result is some(gone) { not kept.rank.is_below(gone.rank) } else { kept.rank is :exempt }
+    }
+  }
+
   lowest = try @drop_order.first()
   @remove_ordinary(-lowest.key.1)
 }
 
 fn Line.remove_ordinary(edit self, ticket: Ticket) -> Waiting<Request> {
+  proved require @ordinary.has(ticket)
+
   waiting = @ordinary.remove(ticket) else panic("the ticket is of a request that's waiting")
   _ = @drop_order.remove(drop_key(waiting.rank, ticket))
   waiting

@@ -28,6 +28,9 @@ pub port type RequestQueue<Request: Owned> {
   // can arrive out of order.
   latest: MonotonicTime = MonotonicTime.distant_past(),
 }
+  claim every waiting: Waiting<Request> {
+    if @line.has(waiting) { waiting.since <= @latest }
+  }
 
 pub fn RequestQueue.new(
   limit: Limit,
