@@ -66,8 +66,6 @@ fn main() {
   // A real service reads this from a secret setting, which is the same on each of its machines.
   groups = Groups.new("demo secret")
   with Requests = RequestQueue<Int>.new(limit: 15, longest_wait: 1s) {
-    _ = tasks.race(move_cutoff_on_a_timer, run_workers, () => {
-      send_requests(groups) catch why { Log.line("stopped early: {why}") }
-    })
+    _ = tasks.race(move_cutoff_on_a_timer, run_workers, () => send_requests(groups))
   }
 }
