@@ -9,6 +9,11 @@ type Ticket = Size
 
 internal data Waiting<Request: Owned> { request: Request, rank: Rank, since: MonotonicTime }
 
+// A request as its service knows it, for claims about what goes in and what comes back.
+internal spec data Offer<Request: Owned> { request: Request, rank: Rank }
+
+internal spec fn Waiting.offer(self) -> Offer<Request> { Offer { request: @request, rank: @rank } }
+
 internal type Line<Request: Owned> {
   // The exempt requests are kept apart, so that no search for one to drop has to step over them.
   ordinary: SortedMap<Ticket, Waiting<Request>> = SortedMap.new(),
@@ -45,11 +50,22 @@ internal spec fn Line.count_of(self, waiting: Waiting<Request>) -> Int {
 
 internal spec fn Line.has(self, waiting: Waiting<Request>) -> Bool { @count_of(waiting) > 0 }
 
+// How many are waiting with this value and rank, whenever they joined.
+internal spec fn Line.count_offers(self, offer: Offer<Request>) -> Int {
+  @ordinary.entries().count(entry => identical(entry.value.offer(), offer))
+    + @exempt.entries().count(entry => identical(entry.value.offer(), offer))
+}
+
 // Whether this is what's left of `before` once `gone` has left it.
 internal spec fn Line.is_rest_of(self, before: Line<Request>, gone: Waiting<Request>?) -> Bool {
-  @size() == before.size() - Int(gone is not none) and every waiting: Waiting<Request> {
-    @count_of(waiting) == before.count_of(waiting) - Int(identical(gone, some(waiting)))
-  }
+  @size() == before.size() - Int(gone is not none)
+    and (every waiting: Waiting<Request> {
+      @count_of(waiting) == before.count_of(waiting) - Int(identical(gone, some(waiting)))
+    })
+    and (every offer: Offer<Request> {
+      @count_offers(offer)
+        == before.count_offers(offer) - Int(identical(gone?.offer(), some(offer)))
+    })
 }
 
 // These keys sort by rank, and put the newest first among equal ranks.
@@ -62,6 +78,11 @@ internal fn Line.size(self) -> Size { @ordinary.size + @exempt.size }
 internal fn Line.join(edit self, take waiting: Waiting<Request>) {
   claim every other: Waiting<Request> {
     @count_of(other) == (old self).count_of(other) + Int(identical(other, old waiting))
+  }
+
+  claim every offer: Offer<Request> {
+    @count_offers(offer)
+      == (old self).count_offers(offer) + Int(identical(offer, (old waiting).offer()))
   }
 
   claim @size() == (old self).size() + 1

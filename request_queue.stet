@@ -6,7 +6,7 @@ pub module
 // A server shares a queue among its requests, where a panic would end the process.
 must only panic explicitly
 
-import ./line { Line, Waiting }
+import ./line { Line, Offer, Waiting }
 import ./shedder { Cutoff, Period, Rank, Settings, Shedder, Traffic }
 
 pub type Limit = Int where it >= 1
@@ -32,11 +32,29 @@ pub port type RequestQueue<Request: Owned> {
     if @line.has(waiting) { waiting.since <= @latest }
   }
 
+// How many times an offer is either still waiting, or among those that were turned away.
+spec fn RequestQueue.accounted_for(
+  self,
+  offer: Offer<Request>,
+  turned_away: [TurnedAway<Request>],
+) -> Int {
+  @line.count_offers(offer)
+    + turned_away.count(away => identical(away.request, offer.request) and away.rank == offer.rank)
+}
+
+// Whether each was dropped as late, and none is exempt.
+spec fn are_ordinary_and_late<Request: Owned>(turned_away: [TurnedAway<Request>]) -> Bool {
+  every away in turned_away { away.rank is not :exempt and away.reason is :late }
+}
+
 pub fn RequestQueue.new(
   limit: Limit,
   longest_wait: Period,
   settings: Settings = Settings {},
 ) -> RequestQueue<Request> {
+  claim result.limit == limit and result.longest_wait == longest_wait and result.size() == 0
+  claim every offer: Offer<Request> { result.line.count_offers(offer) == 0 }
+
   RequestQueue { limit, longest_wait, gate: Shedder.new(settings) }
 }
 
@@ -54,6 +72,15 @@ pub fn RequestQueue.offer(
   rank: Rank,
   now: MonotonicTime,
 ) -> List<TurnedAway<Request>> {
+  claim every offer: Offer<Request> {
+    @accounted_for(offer, result)
+      == (old @line).count_offers(offer)
+        + Int(identical(offer, Offer { request: old request, rank }))
+  }
+
+  claim @size() + result.size == (old self).size() + 1
+  claim every away in result { away.rank is not :exempt }
+
   var turned_away = @advance_to(now)
   if not @gate.admit(rank) {
     turned_away.push(TurnedAway { request, rank, reason: :refused })
@@ -72,6 +99,22 @@ pub fn RequestQueue.offer(
 // Gives the oldest request, or none if nobody's waiting. Start work on it at once, since its wait
 // is reported as its delay.
 pub fn RequestQueue.take(edit self, now: MonotonicTime) -> (Request?, List<TurnedAway<Request>>) {
+  claim if result.0 is some(request) {
+    any rank: Rank {
+      every offer: Offer<Request> {
+        @accounted_for(offer, result.1) + Int(identical(offer, Offer { request, rank }))
+          == (old @line).count_offers(offer)
+      }
+    }
+  } else {
+    @size() == 0 and every offer: Offer<Request> {
+      @accounted_for(offer, result.1) == (old @line).count_offers(offer)
+    }
+  }
+
+  claim @size() + Int(result.0 is not none) + result.1.size == (old self).size()
+  claim are_ordinary_and_late(result.1)
+
   late = @advance_to(now)
   oldest = @line.pop_oldest() else return (none, late)
   @gate.report_delay(@latest - oldest.since)
@@ -84,15 +127,36 @@ pub fn RequestQueue.end_interval(
   edit self,
   now: MonotonicTime,
 ) -> (Traffic, List<TurnedAway<Request>>) {
+  claim every offer: Offer<Request> {
+    @accounted_for(offer, result.1) == (old @line).count_offers(offer)
+  }
+
+  claim @size() + result.1.size == (old self).size()
+  claim are_ordinary_and_late(result.1)
+
   late = @advance_to(now)
   (@gate.end_interval(), late)
 }
 
 // Moves the time on, and drops the requests that are then late.
 fn RequestQueue.advance_to(edit self, now: MonotonicTime) -> List<TurnedAway<Request>> {
+  claim every offer: Offer<Request> {
+    @accounted_for(offer, result) == (old @line).count_offers(offer)
+  }
+
+  claim @size() + result.size == (old self).size()
+  claim are_ordinary_and_late(result)
+
   @latest = max(@latest, now)
   var late = List<TurnedAway<Request>>()
   loop {
+    invariant every offer: Offer<Request> {
+      @accounted_for(offer, late) == (old @line).count_offers(offer)
+    }
+
+    invariant @size() + late.size == (old self).size()
+    invariant are_ordinary_and_late(late)
+
     waiting = @line.pop_late(@longest_wait, @latest) else return late
     @gate.report_drop()
     late.push(turn_away(waiting, :late))
