@@ -50,6 +50,16 @@ internal spec fn Line.count_of(self, waiting: Waiting<Request>) -> Int {
 
 internal spec fn Line.has(self, waiting: Waiting<Request>) -> Bool { @count_of(waiting) > 0 }
 
+internal spec fn Line.is_all_exempt(self) -> Bool {
+  claim if result {
+    every waiting: Waiting<Request> {
+      if @has(waiting) { waiting.rank is :exempt }
+    }
+  }
+
+  @ordinary.size == 0
+}
+
 // How many are waiting with this value and rank, whenever they joined.
 internal spec fn Line.count_offers(self, offer: Offer<Request>) -> Int {
   @ordinary.entries().count(entry => identical(entry.value.offer(), offer))

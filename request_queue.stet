@@ -32,6 +32,15 @@ pub port type RequestQueue<Request: Owned> {
     if @line.has(waiting) { waiting.since <= @latest }
   }
 
+  // It's over its limit only when it holds nothing but exempt requests.
+  claim @line.size() <= @limit or @line.is_all_exempt()
+  claim every method {
+    @limit == old @limit
+      and @longest_wait == old @longest_wait
+      and @gate.settings == old @gate.settings
+  }
+  claim every method except [end_interval] { @gate.cutoff() == (old @gate).cutoff() }
+
 // How many times an offer is either still waiting, or among those that were turned away.
 spec fn RequestQueue.accounted_for(
   self,
@@ -53,6 +62,7 @@ pub fn RequestQueue.new(
   settings: Settings = Settings {},
 ) -> RequestQueue<Request> {
   claim result.limit == limit and result.longest_wait == longest_wait and result.size() == 0
+  claim result.gate.settings == settings and result.cutoff() == Cutoff.open()
   claim every offer: Offer<Request> { result.line.count_offers(offer) == 0 }
 
   RequestQueue { limit, longest_wait, gate: Shedder.new(settings) }
@@ -80,6 +90,21 @@ pub fn RequestQueue.offer(
 
   claim @size() + result.size == (old self).size() + 1
   claim every away in result { away.rank is not :exempt }
+
+  // Only the cutoff refuses a request, and only as it's offered.
+  claim result.count(away => away.reason is :refused) == Int(not @cutoff().admits(rank))
+  claim every away in result {
+    if away.reason is :refused { identical(away.request, old request) and away.rank == rank }
+  }
+
+  // Nobody is dropped to make room while there is room, or while a lower-ranked request is kept.
+  claim every away in result {
+    if away.reason is :full {
+      @size() >= @limit and every kept: Waiting<Request> {
+        if @line.has(kept) { not kept.rank.is_below(away.rank) }
+      }
+    }
+  }
 
   var turned_away = @advance_to(now)
   if not @gate.admit(rank) {
@@ -133,6 +158,12 @@ pub fn RequestQueue.end_interval(
 
   claim @size() + result.1.size == (old self).size()
   claim are_ordinary_and_late(result.1)
+  claim if @gate.settings.is_lossy(result.0.dropped, result.0.started)
+      or @gate.settings.load(result.0) is :overloaded {
+    every rank: Rank {
+      (old self).cutoff().admits(rank) or not @cutoff().admits(rank)
+    }
+  }
 
   late = @advance_to(now)
   (@gate.end_interval(), late)
