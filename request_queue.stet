@@ -51,9 +51,25 @@ spec fn RequestQueue.accounted_for(
     + turned_away.count(away => identical(away.request, offer.request) and away.rank == offer.rank)
 }
 
-// Whether each was dropped as late, and none is exempt.
-spec fn are_ordinary_and_late<Request: Owned>(turned_away: [TurnedAway<Request>]) -> Bool {
-  every away in turned_away { away.rank is not :exempt and away.reason is :late }
+// Whether a request had been in the line `before` for more than the longest wait.
+spec fn RequestQueue.was_late(self, away: TurnedAway<Request>, before: Line<Request>) -> Bool {
+  any waiting: Waiting<Request> {
+    before.has(waiting)
+      and identical(waiting.request, away.request)
+      and waiting.rank == away.rank
+      and @latest - waiting.since > @longest_wait
+  }
+}
+
+// Whether each was rightly dropped as late.
+spec fn RequestQueue.were_all_late(
+  self,
+  turned_away: [TurnedAway<Request>],
+  before: Line<Request>,
+) -> Bool {
+  every away in turned_away {
+    away.rank is not :exempt and away.reason is :late and @was_late(away, before)
+  }
 }
 
 pub fn RequestQueue.new(
@@ -88,8 +104,12 @@ pub fn RequestQueue.offer(
         + Int(identical(offer, Offer { request: old request, rank }))
   }
 
+  claim @latest == max(old @latest, now)
   claim @size() + result.size == (old self).size() + 1
   claim every away in result { away.rank is not :exempt }
+  claim every away in result {
+    if away.reason is :late { @was_late(away, before: old @line) }
+  }
 
   // Only the cutoff refuses a request, and only as it's offered.
   claim result.count(away => away.reason is :refused) == Int(not @cutoff().admits(rank))
@@ -137,8 +157,9 @@ pub fn RequestQueue.take(edit self, now: MonotonicTime) -> (Request?, List<Turne
     }
   }
 
+  claim @latest == max(old @latest, now)
   claim @size() + Int(result.0 is not none) + result.1.size == (old self).size()
-  claim are_ordinary_and_late(result.1)
+  claim @were_all_late(result.1, before: old @line)
 
   late = @advance_to(now)
   oldest = @line.pop_oldest() else return (none, late)
@@ -156,8 +177,9 @@ pub fn RequestQueue.end_interval(
     @accounted_for(offer, result.1) == (old @line).count_offers(offer)
   }
 
+  claim @latest == max(old @latest, now)
   claim @size() + result.1.size == (old self).size()
-  claim are_ordinary_and_late(result.1)
+  claim @were_all_late(result.1, before: old @line)
   claim if @gate.settings.is_lossy(result.0.dropped, result.0.started)
       or @gate.settings.load(result.0) is :overloaded {
     every rank: Rank {
@@ -175,8 +197,9 @@ fn RequestQueue.advance_to(edit self, now: MonotonicTime) -> List<TurnedAway<Req
     @accounted_for(offer, result) == (old @line).count_offers(offer)
   }
 
+  claim @latest == max(old @latest, now)
   claim @size() + result.size == (old self).size()
-  claim are_ordinary_and_late(result)
+  claim @were_all_late(result, before: old @line)
 
   @latest = max(@latest, now)
   var late = List<TurnedAway<Request>>()
@@ -186,11 +209,14 @@ fn RequestQueue.advance_to(edit self, now: MonotonicTime) -> List<TurnedAway<Req
     }
 
     invariant @size() + late.size == (old self).size()
-    invariant are_ordinary_and_late(late)
+    invariant every kept: Waiting<Request> { @line.count_of(kept) <= (old @line).count_of(kept) }
+    invariant @were_all_late(late, before: old @line)
 
     waiting = @line.pop_late(@longest_wait, @latest) else return late
+    prove (old @line).has(waiting)
     @gate.report_drop()
     late.push(turn_away(waiting, :late))
+    prove @was_late(late[late.size - 1], before: old @line)
   }
 }
 
