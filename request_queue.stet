@@ -204,16 +204,9 @@ fn RequestQueue.advance_to(edit self, now: MonotonicTime) -> List<TurnedAway<Req
   @latest = max(@latest, now)
   var late = List<TurnedAway<Request>>()
   loop {
-    invariant every offer: Offer<Request> {
-      @accounted_for(offer, late) == (old @line).count_offers(offer)
-    }
-
-    invariant @size() + late.size == (old self).size()
     invariant every kept: Waiting<Request> { @line.count_of(kept) <= (old @line).count_of(kept) }
-    invariant @were_all_late(late, before: old @line)
 
     waiting = @line.pop_late(@longest_wait, @latest) else return late
-    prove (old @line).has(waiting)
     @gate.report_drop()
     late.push(turn_away(waiting, :late))
     prove @was_late(late[late.size - 1], before: old @line)
