@@ -50,6 +50,10 @@ internal spec fn Line.count_of(self, waiting: Waiting<Request>) -> Int {
 
 internal spec fn Line.has(self, waiting: Waiting<Request>) -> Bool { @count_of(waiting) > 0 }
 
+internal spec fn Line.is_part_of(self, whole: Line<Request>) -> Bool {
+  every waiting: Waiting<Request> { @count_of(waiting) <= whole.count_of(waiting) }
+}
+
 internal spec fn Line.is_all_exempt(self) -> Bool {
   claim if result {
     every waiting: Waiting<Request> {

@@ -40,6 +40,7 @@ pub port type RequestQueue<Request: Owned> {
       and @gate.settings == old @gate.settings
   }
   claim every method except [end_interval] { @gate.cutoff() == (old @gate).cutoff() }
+  claim every method except [offer] { @line.is_part_of(old @line) }
 
 // How many times an offer is either still waiting, or among those that were turned away.
 spec fn RequestQueue.accounted_for(
@@ -109,6 +110,11 @@ pub fn RequestQueue.offer(
   claim every away in result { away.rank is not :exempt }
   claim every away in result {
     if away.reason is :late { @was_late(away, before: old @line) }
+  }
+
+  // A request's wait is counted from its offer.
+  claim every waiting: Waiting<Request> {
+    @line.count_of(waiting) <= (old @line).count_of(waiting) or waiting.since == @latest
   }
 
   // Only the cutoff refuses a request, and only as it's offered.
@@ -193,6 +199,7 @@ pub fn RequestQueue.end_interval(
 
 // Moves the time on, and drops the requests that are then late.
 fn RequestQueue.advance_to(edit self, now: MonotonicTime) -> List<TurnedAway<Request>> {
+  claim terminates
   claim every offer: Offer<Request> {
     @accounted_for(offer, result) == (old @line).count_offers(offer)
   }
@@ -204,7 +211,8 @@ fn RequestQueue.advance_to(edit self, now: MonotonicTime) -> List<TurnedAway<Req
   @latest = max(@latest, now)
   var late = List<TurnedAway<Request>>()
   loop {
-    invariant every kept: Waiting<Request> { @line.count_of(kept) <= (old @line).count_of(kept) }
+    invariant @line.is_part_of(old @line)
+    decreases @line.size()
 
     waiting = @line.pop_late(@longest_wait, @latest) else return late
     @gate.report_drop()
