@@ -2,11 +2,55 @@
 
 A Stet package for priority load shedding. Under overload, it turns away the same few users consistently, and not everyone at random.
 
-Each request has a *rank*: its importance (0 to 255, higher is shed later), and then its user's group (one of 256, reshuffled hourly). Requests below the *cutoff* are refused. After each interval, the cutoff moves according to the queueing delay and a histogram of the arrivals. The rank `:exempt` always passes.
+Each request has a *rank*: its importance (0 to 255, higher is shed later), and then its user's group (one of 256, reshuffled hourly). Requests below the *cutoff* are refused. After each interval, the cutoff moves according to the queueing delay, the drops and a histogram of the arrivals. The rank `:exempt` always passes.
 
 Add it with `stet add PATH/TO/THIS/FOLDER my/shedder`. It reads no clock and needs no grants. `stet run demo/main.stet` runs a small service, with its workers and timer, through a rush.
 
-## Guarding a queue
+## The queue
+
+A `RequestQueue` holds your own values, and has its own shedder. When it's full it drops by rank, and its drops tell that shedder of the overload.
+
+```stet
+import my/shedder { Groups }
+import my/shedder/request_queue { RequestQueue, TurnedAway }
+
+// Each call hands back the requests that it turned away, and they still need an answer.
+fn apologize(turned_away: [TurnedAway<Text>]) {
+  for away in turned_away { Console.print("sorry, {away.request}: {away.reason}") }
+}
+
+fn main() {
+  groups = Groups.new("a secret that all of your machines share")
+  var queue = RequestQueue<Text>.new(limit: 2, longest_wait: 1s)
+  now = Clock.monotonic()
+
+  // Three requests arrive. The third makes room for itself, which prints "sorry, browse: full".
+  for (request, importance) in [("search", 1), ("browse", 0), ("checkout", 2)] {
+    rank = groups.rank(u8(importance), user: "ann", now: Clock.now())
+    apologize(queue.offer(request, rank, now))
+  }
+
+  // A worker takes the oldest, which prints "working on search".
+  (taken, late) = queue.take(now + 5ms)
+  apologize(late)
+  if taken is some(request) { Console.print("working on {request}") }
+
+  // A timer ends the interval. No worker came back in time, so this prints "sorry, checkout: late".
+  (traffic, late_by_then) = queue.end_interval(now + 2s)
+  apologize(late_by_then)
+  Console.print("{traffic.dropped} dropped, {queue.size()} waiting, cutoff {queue.cutoff()}")
+}
+```
+
+- **Pass `Clock.monotonic()` with each call.** A time that's earlier than the latest one passed counts as that latest one.
+- Each of the three calls first drops, as *late*, every request that has waited more than `longest_wait`. Those come first in what it hands back, oldest first.
+- `offer` hands back a request that's below the cutoff as *refused*. Any other joins the back. If that puts the queue over its `limit`, its lowest-ranked request is dropped as *full*, which may be the newcomer. Among equal ranks, the newest goes.
+- `take` gives the oldest request and reports its delay, so call it only when a worker is free. It doesn't wait for one to arrive.
+- Moving the cutoff removes nobody who's already waiting.
+- **Exempt requests are never dropped.** They count toward the limit, but it doesn't stop them, so the queue grows for as long as they alone outrun the service.
+- To share a queue among tasks or cores, declare `locked port Requests = RequestQueue<YourRequest>`. The demo does, and shows how to wake the workers.
+
+## Guarding your own queue
 
 ```stet
 import my/shedder { Groups, Shedder }
@@ -31,13 +75,16 @@ fn main() {
 ```
 
 - **Report every request that starts,** not a sample. The number of reports is taken as the service's capacity.
-- **Call `end_interval` on a steady timer.** An interval should hold a few hundred requests, which is often a second. It returns the interval's counts and mean delay, for your metrics.
 - **Keep a limit on your queue.** The cutoff moves only between intervals, and stays put while no work starts at all.
-- **Make that limit several times `target_delay`'s worth of work, and serve the queue in order.** Only the delay of requests that start shows an overload. At 1,000 requests a second, a queue of 100 is enough, but with one of 20 nothing is ever shed.
-- **Limit each user's rate first.** A cutoff can't split a group, so one user who sends more than the service can take gets that whole group held out, and everyone below it.
-- To share a shedder among tasks or cores, declare `locked port Gate = Shedder`, as the demo does.
+- **Call `report_drop` for each admitted request that you drop, and serve the queue in order.** If you report no drops, only the delay shows an overload, so the limit has to be several times `target_delay`'s worth of work. At 1,000 requests a second, a queue of 100 is then enough, but with one of 20 nothing is ever shed.
+- To share a shedder among tasks or cores, declare `locked port Gate = Shedder`.
 
-`Shedder.new` takes optional `Settings`:
+## With either queue
+
+- **Call `end_interval` on a steady timer.** An interval should hold a few hundred requests, which is often a second. It returns the interval's counts and mean delay, for your metrics.
+- **Limit each user's rate first.** A cutoff can't split a group, so one user who sends more than the service can take gets that whole group held out, and everyone below it.
+
+`RequestQueue.new` and `Shedder.new` take optional `Settings`:
 
 | Setting | Default | Meaning |
 |-|-|-|
@@ -45,6 +92,16 @@ fn main() {
 | `drain_time` | 2s | How soon to work off the excess delay. Keep it to two intervals or more. |
 | `max_shed_percent` | 50 | The most of the admitted requests that one interval sets out to shed. |
 | `growth_percent` | 5 | How many more a calm interval may try, when the service is near its capacity. |
+| `tolerance_percent` | 2 | An interval is *lossy* if its drops are more than this percent of its drops and starts together. It's from 0 to 100. |
+
+## Drops as a sign of overload
+
+A short queue keeps the delay low however overloaded the service is, so drops count too. A refusal isn't a drop. A lossy interval is overloaded, whatever its delay, if something started in it, and an earlier interval was lossy or overloaded, with no calm one since. Any other lossy interval leaves the cutoff where it is, unless its delay is above the target. So the drops of one short pause shed nobody.
+
+That has limits:
+- **A pause that spans two intervals can shed users,** since both can be lossy.
+- **Lossy intervals that alternate with calm ones shed nobody,** unless their delay is above the target.
+- **A very short queue leaves the service partly idle,** since it drops part of any burst, and that's taken for an overload. See the figures under [In a simulated queue](#in-a-simulated-queue).
 
 ## Hot groups
 
@@ -84,19 +141,26 @@ Make this check before your own `admit`, so that doomed work isn't counted as yo
 
 ## What's proved
 
-An interval is *overloaded* if its mean delay is above the target, *stalled* if it admitted requests but none started, and otherwise *calm*. The *known capacity* is the most requests that started in one interval of the latest overload.
+An interval is *overloaded* if its mean delay is above the target. So is a lossy one in which something started, if an earlier one was lossy or overloaded, with no calm one since. Any other is *stalled* if it's lossy, or if it admitted requests but none started, and otherwise *calm*. The *known capacity* is the most requests that started in one interval of the latest overload.
 
 **Ranks**
 - Under one cutoff, a request is never refused while a lower-ranked one is admitted. Only `end_interval` changes a shedder's cutoff.
 - An exempt request always passes.
 - `rank` gives the importance that you passed, and the user's group. That stays the same from one multiple of the period since 1970 to the next, and `next_reshuffle` returns that next one, unless it's past the end of `Moment`'s range.
 
+**The queue**
+- Every request that's offered is either still waiting, or has come back exactly once: taken, refused or dropped. An exempt one is never turned away.
+- A request is refused exactly when the cutoff doesn't admit it as it's offered.
+- No request is dropped to make room while there is room, or while a lower-ranked one is kept. The queue exceeds its limit only when it holds nothing but exempt requests.
+- A request is dropped as late only if it has waited more than `longest_wait`.
+- A take gives nothing only if nobody is left waiting.
+
 **Intervals**
-- `end_interval` acts on, and returns, exactly the arrivals and the delays that were reported since the last one. Their mean is rounded down to a microsecond, and their total stops at about 36,000 years.
+- A shedder's `end_interval` acts on, and returns, exactly the arrivals, the drops and the delays that were reported since the last one. The delays' mean is rounded down to a microsecond, and their total stops at about 36,000 years.
 - A stalled interval keeps the cutoff and the known capacity.
 
 **Shedding**
-- An overloaded interval never loosens the cutoff.
+- An overloaded or lossy interval never loosens the cutoff, of a plain shedder or of a queue.
 - It moves the cutoff to the nearest one that would have shed the needed amount of that interval's arrivals, or else all that weren't exempt. Groups are shed whole, so the last one can overshoot that amount, and `max_shed_percent` too.
 - The needed amount brings what's admitted down to what started, less a share for the backlog. That share is the delay above the target divided by `drain_time`, and at most half. The amount is limited to `max_shed_percent` of what was admitted, rounded up.
 
@@ -123,9 +187,10 @@ An interval is *overloaded* if its mean delay is above the target, *stalled* if 
 - A service's cutoff is the last one that was recorded for it, until that's `max_age` old. Otherwise it's open. `forget_expired` frees all the expired reports, and changes no answer from then on.
 
 **Panics**
-- Nothing panics on arguments that fit their types, short of 2^56 requests in one interval.
+- Apart from the queue, nothing panics on arguments that fit their types, short of 2^56 requests in one interval.
+- No index, sum or range in the queue's own code fails, short of 2^56 requests in its life. That doesn't cover the sorted maps that it uses.
 
-**Where the proofs stop.** They're about one interval's counts, and don't say that the next interval's traffic will be like them, that the delay will fall, or that calm intervals will come. They take it on trust that you report every request that starts, pass the right time and user, and record each cutoff under the right service.
+**Where the proofs stop.** They're about one interval's counts, and don't say that the next interval's traffic will be like them, that the delay will fall, or that calm intervals will come. They take it on trust that you report every request that starts, pass the right time and user, and record each cutoff under the right service. The queue is proved with whole numbers as its requests, and never looks at a request.
 
 ## What's checked at run time
 
@@ -135,6 +200,8 @@ The types' ranges, such as that a delay isn't negative, are checked wherever you
 
 - The hash: that groups are even, differ from one period or secret to the next, and are the same in every release.
 - The text form. Every rank is read back from its text.
+- The queue's orders: that a take gives the oldest, that the newest goes among equal ranks, and that every late request is found and handed back first. So is what it reports to its shedder. It's compared with a plain list over drawn runs of calls.
+- The queue's speed and memory. With a limit of 100,000, a million offers of drawn ranks, with a take after every second one, take about a second. Measured by hand, that uses 13 MB, and so do 50 million.
 - Sharing among cores, and the defaults of the settings.
 - That last sizes, which may be out of date, never stop the importance just below the cutoff from doubling the groups that it has in. So a rush that's over costs a service with room to spare up to 9 intervals for each importance, unless a group is held. Three that each sent 1.7 times its capacity are back in 13 intervals, or in 23 if each sent 50 times.
 - How long steady traffic takes to get back in, when its refused requests keep arriving. From a cutoff that refuses all of 700 requests an interval, it's 9, 24 and 264 intervals for 1, 16 and 256 importances if the known capacity is 1,000. If that's only 1, it's 84, 107 and 291.
@@ -144,7 +211,7 @@ As a check on the claims themselves, a shedder is compared with a plain model ov
 
 ### In a simulated queue
 
-The service starts 1,000 requests a second from a queue with no limit. It has one-second intervals and the default settings, and the rate of arrivals is steady. These figures hold whether or not its callers refuse early. They're measurements of this setup, and not guarantees.
+The service starts 1,000 requests a second from a queue with no limit, unless one is given. It has one-second intervals and the default settings, and the rate of arrivals is steady. These figures hold whether or not its callers refuse early. They're measurements of this setup, and not guarantees.
 
 **With the load spread evenly** over 5,000 users and two importances:
 - At 1.2, 2, 3 and 5 times its capacity, the first 45 intervals are left to settle. Over the next 30, it averages at least 95% busy. Each interval's mean delay is under 250ms, and so is each request's.
@@ -158,3 +225,7 @@ The service starts 1,000 requests a second from a queue with no limit. It has on
 - A hot group that ranks high costs far more. At twice the capacity, with one importance and 60% of the requests in group 200, that group gets in for 4 intervals, and those above it for all 600. But the 200 groups below it are shut out with it, so the service averages 18% busy. Waits stay under 500ms, or under 1.1s if callers refuse early.
 
 **With a hot group of any rank,** drawn to send 1.1 to 5 times the capacity while those above it need 30 to 90%, the first 200 intervals are left to settle. At most a fifth of the next 200 refuse anyone above it.
+
+**With a `RequestQueue`,** and the even load at twice the capacity, the first 60 intervals are left to settle, and the figures are for the next 60.
+- With a limit of 15, no important request is turned away, and at most 5% of those admitted are dropped.
+- The service is 98% busy with a limit of 100, 92% with 15, 72% with 10 and 26% with 5. Its requests arrive in bursts, 10ms apart, and it takes up to 10 after each.
