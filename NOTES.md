@@ -1,7 +1,7 @@
 # Notes
 
 ## Open questions
-None.
+- **Should cutting the limit drop strictly from the back?** Its ticket says "from the back of the queue", and all of its cases have one rank. With mixed ranks, that could drop an exempt request, or keep a lower-ranked one than it drops, which rules 4 and 11 forbid. Those rules are kept: a cut chooses by rank, as a full queue does, and drops the chosen ones from the back. Wherever dropping strictly from the back would break neither rule, the answer is the same, and in the same order.
 
 ## Rules that must always hold
 1. Under one cutoff, my request is never refused while a lower-ranked one is admitted.
@@ -14,8 +14,11 @@ None.
 8. An importance that was too busy to fit is let back in a part at a time, even if its callers refuse early.
 9. A held group is never let in until its hold ends, and a hold never keeps out anyone who ranks above that group.
 10. Every request that I offer to the queue is either still waiting, or has come back exactly once: taken, refused or dropped.
-11. A full queue never drops my request to make room while it keeps a lower-ranked one.
+11. A full queue never drops my request to make room while it keeps a lower-ranked one, whether it's full from an offer or from a cut in its limit.
 12. The queue's calls stay fast however long it is, and its memory doesn't grow with the number that have left it.
+13. Setting the limit loses no request: each one that was waiting is still waiting, or is handed back exactly once.
+14. If all those that aren't late fit the new limit, none of them is dropped.
+15. Setting the limit doesn't move the cutoff.
 
 ## Other rules
 - Everyone is reshuffled at once, at each multiple of the period since 1970. A task that spans a reshuffle keeps its place only if it keeps its rank.
@@ -26,6 +29,6 @@ None.
 - An overload lasts until the next calm interval, and a stall neither starts nor ends one. So an overload that follows a calm interval and then a stall has its own known capacity.
 - A lossy interval that counts as stalled doesn't start an overload either, so the few that started in it aren't taken as the known capacity.
 - A drop counts in the interval in which it's found, whenever its request arrived. Those that ending an interval finds late count in the one that's ending.
-- Reading the queue's cutoff or its size drops nobody, so the size includes late requests that no call has found yet.
+- Reading the queue's cutoff, its limit or its size drops nobody, so the size includes late requests that no call has found yet.
 - A refused group's last size is kept however long it's refused, and across a reshuffle. An importance that grew while its callers refused it early can flood the service once, before its new size is known.
 - An importance that has arrived once counts toward the recovery for the shedder's whole life. Those that never have don't slow it, so their numbering may have gaps.
