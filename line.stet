@@ -152,6 +152,21 @@ internal fn Line.pop_lowest(edit self) -> Waiting<Request>? {
   @remove_ordinary(-lowest.key.1)
 }
 
+// Removes the requests that `pop_lowest` would, until no more than `limit` are left or they're all
+// exempt. Returns them newest first.
+internal fn Line.pop_excess(edit self, limit: Int) -> List<Waiting<Request>> {
+  var excess = List<(Ticket, Waiting<Request>)>()
+  while @size() > limit and @drop_order.first() is some(lowest) {
+    ticket = -lowest.key.1
+    excess.push((ticket, @remove_ordinary(ticket)))
+  }
+
+  excess.sort_by_int(((ticket, _)) => -ticket)
+  var newest_first = List<Waiting<Request>>()
+  for (_, waiting) in take excess { newest_first.push(waiting) }
+  newest_first
+}
+
 fn Line.remove_ordinary(edit self, ticket: Ticket) -> Waiting<Request> {
   proved require @ordinary.has(ticket)
 

@@ -24,6 +24,15 @@ test "the lowest leaves first, and the newest among equals, but never an exempt 
   expect line.pop_lowest() is none and line.size() == 2
 }
 
+test "the excess is chosen by rank and leaves newest first, but never an exempt one" {
+  for (limit, expected) in [(5, ""), (4, "4"), (3, "4 1"), (2, "4 2 1"), (1, "4 2 1")] {
+    var line = line_of(mixed)
+    excess = line.pop_excess(limit)
+    expect excess.map(waiting => "{waiting.request}").join(" ") == expected
+    expect line.size() == 5 - excess.size and line.drop_order.size == 3 - excess.size
+  }
+}
+
 test "a late request is found behind an exempt one, and one that's just in time stays" {
   var line = line_of(mixed)
   expect line.pop_late(1s, now: start + 3s)?.request == 1
