@@ -35,10 +35,9 @@ pub port type RequestQueue<Request: Owned> {
   // It's over its limit only when it holds nothing but exempt requests.
   claim @line.size() <= @limit or @line.is_all_exempt()
   claim every method {
-    @limit == old @limit
-      and @longest_wait == old @longest_wait
-      and @gate.settings == old @gate.settings
+    @longest_wait == old @longest_wait and @gate.settings == old @gate.settings
   }
+  claim every method except [set_limit] { @limit == old @limit }
   claim every method except [end_interval] { @gate.cutoff() == (old @gate).cutoff() }
   claim every method except [offer] { @line.is_part_of(old @line) }
 
@@ -195,6 +194,25 @@ pub fn RequestQueue.end_interval(
 
   late = @advance_to(now)
   (@gate.end_interval(), late)
+}
+
+// Changes the limit at once, and leaves the cutoff alone. If too many are waiting, it drops those
+// that a full queue would, and returns them newest first, after the late ones. They count as drops,
+// so a sharp cut can make the interval lossy.
+pub fn RequestQueue.set_limit(
+  edit self,
+  limit: Limit,
+  now: MonotonicTime,
+) -> List<TurnedAway<Request>> {
+  var turned_away = @advance_to(now)
+  excess = @line.pop_excess(limit)
+  @limit = limit
+  for waiting in take excess {
+    @gate.report_drop()
+    turned_away.push(turn_away(waiting, :full))
+  }
+
+  turned_away
 }
 
 // Moves the time on, and drops the requests that are then late.

@@ -30,6 +30,15 @@ fn Scene.end_interval(edit self, time: Duration) -> (Traffic, Text) {
   (traffic, describe(late))
 }
 
+fn Scene.set_limit(edit self, limit: Limit, time: Duration = 0s) -> Text {
+  describe(@queue.set_limit(limit, after(time)))
+}
+
+// Offers each at 0/0, at a time when there's room for them all.
+fn Scene.fill(edit self, names: [Str], time: Duration = 0s) {
+  for name in names { expect @offer(name, at(0, 0), time) == "" }
+}
+
 test "a full queue drops its lowest rank, and the newest among equals" {
   var scene = Scene.new(limit: 3)
   for (name, group) in [("a", 5), ("b", 9), ("c", 5)] {
@@ -86,6 +95,98 @@ test "a take hands back the late ones, whether or not anyone is left" {
   expect (request else "none") == taken and describe(late) == expected
 }
 
+test "raising the limit makes room at once" {
+  var scene = Scene.new(limit: 2)
+  scene.fill(["a", "b"])
+  expect scene.set_limit(4) == ""
+  expect scene.queue.limit == 4
+  scene.fill(["c", "d"])
+  expect scene.offer("e", at(0, 0)) == "e full"
+  for name in ["a", "b", "c", "d"] { expect scene.take() == name }
+}
+
+test "cutting the limit drops equal ranks from the back, and counts the drops" {
+  var scene = Scene.new(limit: 5)
+  scene.fill(["a", "b", "c", "d", "e"])
+  expect scene.set_limit(2) == "e full, d full, c full"
+  expect scene.offer("f", at(0, 0)) == "f full"
+  for name in ["a", "b", "none"] { expect scene.take() == name }
+  (traffic, _) = scene.end_interval(0s)
+  expect (traffic.arrived, traffic.admitted, traffic.started, traffic.dropped) == (6, 6, 2, 4)
+  expect scene.queue.cutoff() == Cutoff.at(at(0, 0))
+}
+
+test "a limit that everyone fits drops nobody" {
+  var scene = Scene.new(limit: 5)
+  scene.fill(["a", "b", "c"])
+  for limit in [5, 3] { expect scene.set_limit(limit) == "" }
+  expect scene.offer("d", at(0, 0)) == "d full"
+}
+
+test "setting the limit drops the late ones first, and waits still count from their offers" {
+  var scene = Scene.new(limit: 5)
+  scene.fill(["a"], 0ms)
+  scene.fill(["b"], 500ms)
+  scene.fill(["c", "d"], 600ms)
+  expect scene.set_limit(2, 1001ms) == "a late, d full"
+  expect scene.take(900ms) == "b"
+  (traffic, late) = scene.end_interval(1601ms)
+  expect late == "c late"
+  expect traffic == Traffic { arrived: 4, admitted: 4, started: 1, dropped: 3, delay: 501ms }
+}
+
+test "setting the limit keeps the cutoff, and those who are waiting below it" {
+  var scene = Scene.new(limit: 10)
+  scene.fill(["a", "b", "c", "d"])
+  expect scene.take(100ms) == "a"
+  expect scene.end_interval(100ms).1 == ""
+  expect scene.queue.cutoff() == Cutoff.at(at(0, 1))
+  for limit in [20, 3] { expect scene.set_limit(limit, 100ms) == "" }
+  expect scene.queue.cutoff() == Cutoff.at(at(0, 1)) and scene.queue.size() == 3
+  expect scene.offer("e", at(0, 0), 100ms) == "e refused"
+  expect scene.take(100ms) == "b"
+}
+
+test "a cut passes over a higher rank at the back, and drops the lowest, newest first" {
+  var scene = Scene.new(limit: 5)
+  for (name, group) in [("a", 5), ("b", 1), ("c", 5), ("d", 3), ("e", 9)] {
+    expect scene.offer(name, at(0, u8(group))) == ""
+  }
+
+  expect scene.set_limit(2) == "d full, c full, b full"
+  for name in ["a", "e", "none"] { expect scene.take() == name }
+}
+
+test "a cut drops straight from the back if that keeps no lower rank" {
+  var scene = Scene.new(limit: 3)
+  for (name, group) in [("a", 5), ("b", 1), ("c", 2)] {
+    expect scene.offer(name, at(0, u8(group))) == ""
+  }
+
+  expect scene.set_limit(1) == "c full, b full"
+}
+
+test "a cut keeps every exempt request, even over the limit" {
+  var scene = Scene.new(limit: 3)
+  expect scene.offer("a", at(255, 255)) == ""
+  for name in ["x", "y"] { expect scene.offer(name, :exempt) == "" }
+  expect scene.set_limit(1) == "a full"
+  expect scene.set_limit(1, 1h) == ""
+  for name in ["x", "y", "none"] { expect scene.take(1h) == name }
+}
+
+test "one sharp cut sheds nobody, but another in the next interval does" {
+  var scene = Scene.new(limit: 1)
+  for group in [0, 1] {
+    expect scene.set_limit(3) == ""
+    scene.fill(["a", "b", "c"])
+    expect scene.set_limit(1) == "c full, b full"
+    expect scene.take() == "a"
+    expect scene.end_interval(0s).1 == ""
+    expect scene.queue.cutoff() == Cutoff.at(at(0, u8(group)))
+  }
+}
+
 test "the earliest and latest times can be passed" {
   var queue = RequestQueue<Text>.new(limit: Int.max_value(), longest_wait: 1h)
   _ = queue.offer("a", at(0, 0), MonotonicTime.distant_past())
@@ -100,6 +201,9 @@ test "it holds values that can't be copied" {
   var queue = RequestQueue<Reply>.new(limit: 1, longest_wait: 1s)
   _ = queue.offer(Reply { id: 1 }, at(0, 0), after(0s))
   expect queue.offer(Reply { id: 2 }, at(0, 1), after(0s))[0].request.id == 1
+  expect queue.set_limit(2, after(0s)).is_empty()
+  _ = queue.offer(Reply { id: 3 }, at(0, 0), after(0s))
+  expect queue.set_limit(1, after(0s))[0].request.id == 3
   expect queue.take(after(0s)).0?.id == 2
 }
 
