@@ -87,6 +87,9 @@ pub fn RequestQueue.new(
 // Send this with each response, including refusals, so that callers can refuse doomed work early.
 pub fn RequestQueue.cutoff(self) -> Cutoff { @gate.cutoff() }
 
+// The same as `limit`, for a shared queue, whose port has methods but no fields.
+pub fn RequestQueue.current_limit(self) -> Limit { @limit }
+
 // How many requests are waiting.
 pub fn RequestQueue.size(self) -> Size { @line.size() }
 

@@ -228,3 +228,35 @@ test "cores that share a queue get each request back exactly once" {
     expect Requests.size() == 0
   })
 }
+
+test "a shared queue's limit reads as it was last set" {
+  with Requests = RequestQueue<Int>.new(limit: 2, longest_wait: 1s) {
+    expect Requests.current_limit() == 2
+    for limit in [Int.max_value(), 1] {
+      expect Requests.set_limit(limit, after(0s)).is_empty()
+      expect Requests.current_limit() == limit
+    }
+  }
+}
+
+test "cores that set a shared queue's limit as others use it lose no request" {
+  simulate(only: [], () => with Requests = RequestQueue<Int>.new(limit: 6, longest_wait: 1s) {
+    by_core = cores.map([0, 1, 2], core => {
+      now = after(600ms * core)
+      var turned_away = Requests.offer(core, at(0, u8(core)), now)
+      turned_away.append(Requests.offer(core + 3, at(1, 0), now))
+      turned_away.append(Requests.set_limit(core + 1, now))
+      expect Requests.current_limit() <= 3 and Requests.size() <= 3
+      (taken, late) = Requests.take(now)
+      var back = (turned_away + late).map(away => away.request)
+      if taken is some(request) { back.push(request) }
+      back
+    })
+
+    expect Requests.size() <= Requests.current_limit()
+    (traffic, late) = Requests.end_interval(after(1h))
+    left = late.map(away => away.request)
+    expect (by_core.flat_map(back => back) + left).sorted() == [0, 1, 2, 3, 4, 5]
+    expect traffic.arrived == 6 and traffic.started + traffic.dropped == 6
+  })
+}
