@@ -10,6 +10,7 @@ type Place = (Int, Int)
 
 const exempt: Place = (256, 0)
 const places: List<Place> = [(0, 0), (0, 1), (0, 255), (1, 0), (255, 255), exempt]
+const limits: List<Int> = [1, 2, 5, 40]
 
 fn rank_of(place: Place) -> Rank {
   if place == exempt { :exempt } else { :ordinary(u8(place.0), u8(place.1)) }
@@ -61,11 +62,28 @@ fn Model.take(edit self, now: Int) -> (Int?, List<TurnedAway<Int>>) {
   (job.id, late)
 }
 
+// Drops from the back, but passes over a job that's exempt, or that ranks above one that would have
+// to stay in its place.
+fn Model.set_limit(edit self, limit: Int, now: Int) -> List<TurnedAway<Int>> {
+  var turned_away = @drop_late(now)
+  @limit = limit
+  for index in reverse 0..@jobs.size {
+    place = @jobs[index].place
+    excess = @jobs.size - limit
+    if place != exempt and @jobs.count(other => other.place < place) < excess {
+      @gate.report_drop()
+      turned_away.push(@jobs.remove(index).turned_away(:full))
+    }
+  }
+
+  turned_away
+}
+
 fn pick<T: Copy>(edit rng: random.Rng, choices: [T]) -> T { choices[rng.below(choices.size)] }
 
 test "a queue agrees with a plain list through 1,000 calls" (seed: u64) {
   var rng = random.new(seed)
-  limit = pick(edit rng, [1, 2, 5, 40])
+  limit = pick(edit rng, limits)
   longest_wait = pick(edit rng, [1, 4, 30, 1000])
   settings = Settings {
     target_delay: pick(edit rng, [2us, 20ms]),
@@ -76,6 +94,7 @@ test "a queue agrees with a plain list through 1,000 calls" (seed: u64) {
   var model = Model { limit, longest_wait, gate: Shedder.new(settings) }
   in_use = rng.sample(places, rng.between(1, places.size))
   offer_chance = pick(edit rng, [0.3, 0.5, 0.8])
+  set_limit_chance = pick(edit rng, [0.0, 0.02, 0.1])
   var micros = 0
   for id in 0..1000 {
     // The time often stands still, and sometimes goes back or jumps.
@@ -84,6 +103,9 @@ test "a queue agrees with a plain list through 1,000 calls" (seed: u64) {
     if rng.chance(0.03) {
       late = model.drop_late(micros)
       expect queue.end_interval(now) == (model.gate.end_interval(), late)
+    } else if rng.chance(set_limit_chance) {
+      new_limit = pick(edit rng, limits)
+      expect queue.set_limit(new_limit, now) == model.set_limit(new_limit, micros)
     } else if rng.chance(offer_chance) {
       place = pick(edit rng, in_use)
       expect queue.offer(id, rank_of(place), now) == model.offer(id, place, micros)
@@ -92,5 +114,6 @@ test "a queue agrees with a plain list through 1,000 calls" (seed: u64) {
     }
 
     expect queue.size() == model.jobs.size and queue.cutoff() == model.gate.cutoff()
+    expect queue.limit == model.limit
   }
 }
