@@ -82,6 +82,13 @@ internal spec fn Line.is_rest_of(self, before: Line<Request>, gone: Waiting<Requ
     })
 }
 
+// Whether a rank isn't exempt, and nobody who's waiting ranks below it.
+internal spec fn Line.may_drop(self, rank: Rank) -> Bool {
+  rank is not :exempt and every kept: Waiting<Request> {
+    if @has(kept) { not kept.rank.is_below(rank) }
+  }
+}
+
 // These keys sort by rank, and put the newest first among equal ranks.
 fn drop_key(rank: Rank, ticket: Ticket) -> (Int, Int) { (rank.position(), -ticket) }
 
@@ -155,15 +162,42 @@ internal fn Line.pop_lowest(edit self) -> Waiting<Request>? {
 // Removes the requests that `pop_lowest` would, until no more than `limit` are left or they're all
 // exempt. Returns them newest first.
 internal fn Line.pop_excess(edit self, limit: Int) -> List<Waiting<Request>> {
+  claim terminates
+  claim @is_part_of(old self) and @size() + result.size == (old self).size()
+  claim every offer: Offer<Request> {
+    @count_offers(offer) + result.count(gone => identical(gone.offer(), offer))
+      == (old self).count_offers(offer)
+  }
+
+  claim @size() <= limit or @is_all_exempt()
+  claim result.is_empty() or @size() >= limit
+  claim every gone in result { @may_drop(gone.rank) }
+
   var excess = List<(Ticket, Waiting<Request>)>()
   while @size() > limit and @drop_order.first() is some(lowest) {
+    invariant @is_part_of(old self) and @size() + excess.size == (old self).size()
+    invariant every offer: Offer<Request> {
+      @count_offers(offer) + excess.count(gone => identical(gone.1.offer(), offer))
+        == (old self).count_offers(offer)
+    }
+
+    invariant excess.is_empty() or @size() >= limit
+    invariant every gone in excess { @may_drop(gone.1.rank) }
+    decreases @size()
+
     ticket = -lowest.key.1
     excess.push((ticket, @remove_ordinary(ticket)))
   }
 
   excess.sort_by_int(((ticket, _)) => -ticket)
   var newest_first = List<Waiting<Request>>()
-  for (_, waiting) in take excess { newest_first.push(waiting) }
+  spec sorted = excess
+  for at, (_, waiting) in take excess {
+    invariant identical(newest_first, sorted[..at].map(gone => gone.1))
+
+    newest_first.push(waiting)
+  }
+
   newest_first
 }
 

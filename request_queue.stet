@@ -207,6 +207,27 @@ pub fn RequestQueue.set_limit(
   limit: Limit,
   now: MonotonicTime,
 ) -> List<TurnedAway<Request>> {
+  claim every offer: Offer<Request> {
+    @accounted_for(offer, result) == (old @line).count_offers(offer)
+  }
+
+  claim @limit == limit and @current_limit() == limit and @latest == max(old @latest, now)
+  claim @size() + result.size == (old self).size()
+  claim every away in result { away.rank is not :exempt and away.reason is not :refused }
+  claim every away in result {
+    if away.reason is :late { @was_late(away, before: old @line) }
+  }
+
+  // If the rest fit once the late ones have gone, nobody else is dropped.
+  claim if (old self).size() - result.count(away => away.reason is :late) <= limit {
+    @were_all_late(result, before: old @line)
+  }
+
+  // Nobody is dropped to make room while there is room, or while a lower-ranked request is kept.
+  claim every away in result {
+    if away.reason is :full { @size() >= limit and @line.may_drop(away.rank) }
+  }
+
   var turned_away = @advance_to(now)
   excess = @line.pop_excess(limit)
   @limit = limit
