@@ -31,6 +31,13 @@ internal type Line<Request: Owned> {
     entry.key < @next_ticket and entry.value.rank is not :exempt
   }
 
+  // Tickets follow the time, so if the first request isn't late, none is.
+  claim every earlier in @ordinary.entries() {
+    every later in @ordinary.entries() {
+      if earlier.key < later.key { earlier.value.since <= later.value.since }
+    }
+  }
+
   // The drop order has a key for each ordinary request that's waiting, and no others.
   claim @drop_order.size == @ordinary.size
   claim every entry in @ordinary.entries() {
@@ -89,6 +96,14 @@ internal spec fn Line.may_drop(self, rank: Rank) -> Bool {
   }
 }
 
+internal spec fn Line.has_none_late(self, longest_wait: Duration, now: MonotonicTime) -> Bool {
+  every waiting: Waiting<Request> {
+    if @has(waiting) {
+      waiting.rank is :exempt or now - waiting.since <= longest_wait
+    }
+  }
+}
+
 // These keys sort by rank, and put the newest first among equal ranks.
 fn drop_key(rank: Rank, ticket: Ticket) -> (Int, Int) { (rank.position(), -ticket) }
 
@@ -97,6 +112,10 @@ internal fn Line.new() -> Line<Request> { Line {} }
 internal fn Line.size(self) -> Size { @ordinary.size + @exempt.size }
 
 internal fn Line.join(edit self, take waiting: Waiting<Request>) {
+  proved require every other: Waiting<Request> {
+    if @has(other) { other.since <= waiting.since }
+  }
+
   claim every other: Waiting<Request> {
     @count_of(other) == (old self).count_of(other) + Int(identical(other, old waiting))
   }
@@ -139,6 +158,7 @@ internal fn Line.pop_late(
 ) -> Waiting<Request>? {
   claim @is_rest_of(old self, gone: result)
   claim if result is some(late) { late.rank is not :exempt and now - late.since > longest_wait }
+  claim if result is none { @has_none_late(longest_wait, now) }
 
   first = try @ordinary.first()
   if now - first.value.since <= longest_wait { return none }

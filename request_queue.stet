@@ -218,7 +218,8 @@ pub fn RequestQueue.set_limit(
     if away.reason is :late { @was_late(away, before: old @line) }
   }
 
-  // If the rest fit once the late ones have gone, nobody else is dropped.
+  // The late ones all go, and if the rest fit, nobody else does.
+  claim @line.has_none_late(@longest_wait, @latest)
   claim if (old self).size() - result.count(away => away.reason is :late) <= limit {
     @were_all_late(result, before: old @line)
   }
@@ -249,6 +250,7 @@ fn RequestQueue.advance_to(edit self, now: MonotonicTime) -> List<TurnedAway<Req
   claim @latest == max(old @latest, now)
   claim @size() + result.size == (old self).size()
   claim @were_all_late(result, before: old @line)
+  claim @line.has_none_late(@longest_wait, @latest)
 
   @latest = max(@latest, now)
   var late = List<TurnedAway<Request>>()
