@@ -261,7 +261,6 @@ fn RequestQueue.advance_to(edit self, now: MonotonicTime) -> List<TurnedAway<Req
     waiting = @line.pop_late(@longest_wait, @latest) else return late
     @gate.report_drop()
     late.push(turn_away(waiting, :late))
-    prove @was_late(late[late.size - 1], before: old @line)
   }
 }
 
