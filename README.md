@@ -50,6 +50,21 @@ fn main() {
 - **Exempt requests are never dropped.** They count toward the limit, but it doesn't stop them, so the queue grows for as long as they alone outrun the service.
 - To share a queue among tasks or cores, declare `locked port Requests = RequestQueue<YourRequest>`. The demo does, and shows how to wake the workers.
 
+### Changing the limit
+
+When you add or lose workers, call `set_limit` with the new limit, which is 1 or more, and the time. It works on a shared queue too.
+
+```stet
+apologize(queue.set_limit(10, Clock.monotonic()))
+```
+
+- It treats the time as the other calls do, and first drops the late requests.
+- The new limit applies at once. Read it with `current_limit()`, or as the field `limit` if the queue isn't shared.
+- If more are waiting than the new limit, the excess is dropped there and then, as *full*. **They're chosen by rank,** as in any full queue: the lowest go, from the back among equal ranks, and exempt requests stay even if they alone exceed the limit.
+- It hands back the late ones, oldest first, and then the excess, newest first. Those that stay keep their order, and their waits still count from their offers.
+- It counts no arrival and ends no interval. The cutoff, the longest wait, the settings and all that the shedder has learned stay as they are.
+- **Cutting the limit sharply can make an interval lossy,** since all that it hands back count as drops in the current one. Ending that interval [can then shed users](#drops-as-a-sign-of-overload), if an earlier one was lossy or overloaded, with no calm one since.
+
 ## Guarding your own queue
 
 ```stet
@@ -154,6 +169,8 @@ An interval is *overloaded* if its mean delay is above the target. So is a lossy
 - No request is dropped to make room while there is room, or while a lower-ranked one is kept. The queue exceeds its limit only when it holds nothing but exempt requests.
 - A request is dropped as late only if it has waited more than `longest_wait`.
 - A take gives nothing only if nobody is left waiting.
+- Those rules hold across `set_limit` too, so it loses no request. It leaves no late request waiting, and if the rest fit the new limit, it drops none of them.
+- Only `set_limit` changes the limit, which then reads as you set it. It doesn't move the cutoff, or change the longest wait or the settings.
 
 **Intervals**
 - A shedder's `end_interval` acts on, and returns, exactly the arrivals, the drops and the delays that were reported since the last one. The delays' mean is rounded down to a microsecond, and their total stops at about 36,000 years.
@@ -200,8 +217,8 @@ The types' ranges, such as that a delay isn't negative, are checked wherever you
 
 - The hash: that groups are even, differ from one period or secret to the next, and are the same in every release.
 - The text form. Every rank is read back from its text.
-- The queue's orders: that a take gives the oldest, that the newest goes among equal ranks, and that every late request is found and handed back first. So is what it reports to its shedder. It's compared with a plain list over drawn runs of calls.
-- The queue's speed and memory. With a limit of 100,000, a million offers of drawn ranks, with a take after every second one, take about a second. Measured by hand, that uses 13 MB, and so do 50 million.
+- The queue's orders: that a take gives the oldest, that the newest goes among equal ranks, that late requests are handed back first, and that a cut's excess follows them newest first. So is what it reports to its shedder, and that setting the limit keeps what the shedder has learned. It's compared with a plain list over drawn runs of calls.
+- The queue's speed and memory. With a limit of 100,000, a million offers of drawn ranks, with a take after every second one, take about a second. Measured by hand, that uses 13 MB, and so do 50 million. With 100,000 waiting, setting the limit a million times and then cutting it to 1 takes about 50ms. A cut's time grows with the number that it drops.
 - Sharing among cores, and the defaults of the settings.
 - That last sizes, which may be out of date, never stop the importance just below the cutoff from doubling the groups that it has in. So a rush that's over costs a service with room to spare up to 9 intervals for each importance, unless a group is held. Three that each sent 1.7 times its capacity are back in 13 intervals, or in 23 if each sent 50 times.
 - How long steady traffic takes to get back in, when its refused requests keep arriving. From a cutoff that refuses all of 700 requests an interval, it's 9, 24 and 264 intervals for 1, 16 and 256 importances if the known capacity is 1,000. If that's only 1, it's 84, 107 and 291.
