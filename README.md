@@ -217,7 +217,7 @@ The types' ranges, such as that a delay isn't negative, are checked wherever you
 
 - The hash: that groups are even, differ from one period or secret to the next, and are the same in every release.
 - The text form. Every rank is read back from its text.
-- The queue's orders: that a take gives the oldest, that the newest goes among equal ranks, that late requests are handed back first, and that a cut's excess follows them newest first. So is what it reports to its shedder, and that setting the limit keeps what the shedder has learned. It's compared with a plain list over drawn runs of calls.
+- The queue's orders: that a take gives the oldest, that the newest goes among equal ranks, that calls other than `set_limit` leave no late request, that late ones are handed back first, and that a cut's excess follows them newest first. So is what it reports to its shedder, and that setting the limit keeps what the shedder has learned. It's compared with a plain list over drawn runs of calls.
 - The queue's speed and memory. With a limit of 100,000, a million offers of drawn ranks, with a take after every second one, take about a second. Measured by hand, that uses 13 MB, and so do 50 million. With 100,000 waiting, setting the limit a million times and then cutting it to 1 takes about 50ms. A cut's time grows with the number that it drops.
 - Sharing among cores, and the defaults of the settings.
 - That last sizes, which may be out of date, never stop the importance just below the cutoff from doubling the groups that it has in. So a rush that's over costs a service with room to spare up to 9 intervals for each importance, unless a group is held. Three that each sent 1.7 times its capacity are back in 13 intervals, or in 23 if each sent 50 times.
