@@ -156,12 +156,17 @@ Make this check before your own `admit`, so that doomed work isn't counted as yo
 
 ## What's proved
 
-An interval is *overloaded* if its mean delay is above the target. So is a lossy one in which something started, if an earlier one was lossy or overloaded, with no calm one since. Any other is *stalled* if it's lossy, or if it admitted requests but none started, and otherwise *calm*. The *known capacity* is the most requests that started in one interval of the latest overload.
+An interval is *lossy* if its drops are over `tolerance_percent` of its drops and starts together. Each interval is of one of three kinds:
+- It's *overloaded* if its mean delay is above the target. So is a lossy one in which something started, if an earlier one was lossy or overloaded, with no calm one since.
+- Otherwise it's *stalled* if it's lossy, or if it admitted requests but none started.
+- Any other is *calm*.
+
+The *known capacity* is the most requests that started in one interval of the latest overload.
 
 **Ranks**
 - Under one cutoff, a request is never refused while a lower-ranked one is admitted. Only `end_interval` changes a shedder's cutoff.
 - An exempt request always passes.
-- `rank` gives the importance that you passed, and the user's group. That stays the same from one multiple of the period since 1970 to the next, and `next_reshuffle` returns that next one, unless it's past the end of `Moment`'s range.
+- `rank` gives the importance that you passed, and the user's group. The group stays the same until the next reshuffle, and there's one at each multiple of the period since 1970. `next_reshuffle` returns its time, unless that's past the end of `Moment`'s range.
 
 **The queue**
 - Every request that's offered is either still waiting, or has come back exactly once: taken, refused or dropped. An exempt one is never turned away.
@@ -178,14 +183,14 @@ An interval is *overloaded* if its mean delay is above the target. So is a lossy
 
 **Shedding**
 - An overloaded or lossy interval never loosens the cutoff, of a plain shedder or of a queue.
-- It moves the cutoff to the nearest one that would have shed the needed amount of that interval's arrivals, or else all that weren't exempt. Groups are shed whole, so the last one can overshoot that amount, and `max_shed_percent` too.
+- An overloaded interval moves the cutoff just far enough to have shed the needed amount of its arrivals, or else all that weren't exempt. Groups are shed whole, so the last one can overshoot that amount, and `max_shed_percent` too.
 - The needed amount brings what's admitted down to what started, less a share for the backlog. That share is the delay above the target divided by `drain_time`, and at most half. The amount is limited to `max_shed_percent` of what was admitted, rounded up.
 
 **Recovery**
 - A calm interval lets in as many groups as its two limits and any hold allow, and no more. Only the groups of importances that have ever arrived count.
   - Its *stride* limits the groups. That's 1 after an overload. It then grows by 1 with each calm interval, or doubles while over a tenth of the known capacity is unused, up to 256.
   - Its *room* limits the requests that it expects from those groups, though one group always gets in unless it's held. It's `growth_percent` of what was admitted, or half of the unused capacity if that's more.
-  - From each group, it expects that interval's arrivals, or up to the group's *last size* if that's more. The last size is its arrivals in the last interval that admitted it. For any importance lower than the one just below the cutoff, it counts in full, so early refusal can't hide how busy that importance was.
+  - From each group, it expects the larger of that interval's arrivals and the group's *last size*, which is its arrivals in the last interval that admitted it. In the importance that's just below the cutoff, it may go by the arrivals alone.
 - Whatever the traffic, everyone is back after this many calm intervals with no overloaded one among them. If a group is held, add the calm intervals that its hold lasts, which are at most 128, to either column. An interval is *roomy* if what it expects from the groups within its stride fits its room.
 
   | Importances that have ever arrived | Roomy calm intervals | Or any calm intervals |
@@ -200,14 +205,19 @@ An interval is *overloaded* if its mean delay is above the target. So is a lossy
 - Holds start, lengthen, end and are forgotten exactly by the rules under [Hot groups](#hot-groups).
 
 **Refusing early**
-- A combined cutoff refuses a request exactly when one of its services' cutoffs does.
+- A cutoff from `cutoff_for` or `stricter` refuses a request exactly when one of its services' cutoffs does. One from `looser` refuses it exactly when both do.
 - A service's cutoff is the last one that was recorded for it, until that's `max_age` old. Otherwise it's open. `forget_expired` frees all the expired reports, and changes no answer from then on.
 
 **Panics**
 - Apart from the queue, nothing panics on arguments that fit their types, short of 2^56 requests in one interval.
 - No index, sum or range in the queue's own code fails, short of 2^56 requests in its life. That doesn't cover the sorted maps that it uses.
 
-**Where the proofs stop.** They're about one interval's counts, and don't say that the next interval's traffic will be like them, that the delay will fall, or that calm intervals will come. They take it on trust that you report every request that starts, pass the right time and user, and record each cutoff under the right service. The queue is proved with whole numbers as its requests, and never looks at a request.
+**Where the proofs stop**
+- They're about one interval's counts. They don't say that the next interval's traffic will be like them, that the delay will fall, or that calm intervals will come.
+- **They don't say that a busy importance comes back a part at a time.** The limits on recovery count only requests that arrived. A caller that's still refusing early by an old cutoff sends none, so its groups look empty, and it can then flood the service again and again. [REVIEWS.md](REVIEWS.md) has a case.
+- The rules on intervals, shedding, recovery and holds are proved of a `Shedder`. A `RequestQueue` has one inside, but it's only tested that the queue reports each arrival, delay and drop to it, and keeps what it has learned.
+- They take it on trust that you report every request that starts and every drop, pass the right time and user, and record each cutoff under the right service.
+- The queue is proved with whole numbers as its requests, and never looks at a request.
 
 ## What's checked at run time
 
@@ -217,7 +227,7 @@ The types' ranges, such as that a delay isn't negative, are checked wherever you
 
 - The hash: that groups are even, differ from one period or secret to the next, and are the same in every release.
 - The text form. Every rank is read back from its text.
-- The queue's orders: that a take gives the oldest, that the newest goes among equal ranks, that calls other than `set_limit` leave no late request, that late ones are handed back first, and that a cut's excess follows them newest first. So is what it reports to its shedder, and that setting the limit keeps what the shedder has learned. It's compared with a plain list over drawn runs of calls.
+- The queue's orders: that a take gives the oldest, that the newest goes among equal ranks, that calls other than `set_limit` leave no late request, that late ones are handed back first, and that a cut's excess follows them newest first. Those, and what it reports to its shedder, are compared with a plain list over drawn runs of calls, which also set the limit.
 - The queue's speed and memory. With a limit of 100,000, a million offers of drawn ranks, with a take after every second one, take about a second. Measured by hand, that uses 13 MB, and so do 50 million. With 100,000 waiting, setting the limit a million times and then cutting it to 1 takes about 50ms. A cut's time grows with the number that it drops.
 - Sharing among cores, and the defaults of the settings.
 - That last sizes, which may be out of date, never stop the importance just below the cutoff from doubling the groups that it has in. So a rush that's over costs a service with room to spare up to 9 intervals for each importance, unless a group is held. Three that each sent 1.7 times its capacity are back in 13 intervals, or in 23 if each sent 50 times.
@@ -228,7 +238,7 @@ As a check on the claims themselves, a shedder is compared with a plain model ov
 
 ### In a simulated queue
 
-The service starts 1,000 requests a second from a queue with no limit, unless one is given. It has one-second intervals and the default settings, and the rate of arrivals is steady. These figures hold whether or not its callers refuse early. They're measurements of this setup, and not guarantees.
+The service starts 1,000 requests a second from a queue with no limit, unless one is given. It has one-second intervals and the default settings, and the rate of arrivals is steady. These figures hold if its callers don't refuse early, or if they do and always know the current cutoff. They're measurements of this setup, and not guarantees.
 
 **With the load spread evenly** over 5,000 users and two importances:
 - At 1.2, 2, 3 and 5 times its capacity, the first 45 intervals are left to settle. Over the next 30, it averages at least 95% busy. Each interval's mean delay is under 250ms, and so is each request's.
