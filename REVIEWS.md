@@ -27,7 +27,7 @@ Each has its own `Downstreams.new()`, and checks `cutoff_for` before it sends. I
 | 5 | 0/0 | none |
 | 2 | 0/0 | 103 and then 1,297, where 250 can start |
 | 2 | 0/150, 0/226 | 500 and 145 |
-| 16 | from 1/1 up to 1/93, and back to 1/30 | none, and the mean delay reaches 955ms |
+| 17 | from 1/1 up to 1/93, and back to 1/30 | none, and the mean delay reaches 955ms |
 
 With each of three seeds, **15% of the important requests are turned away,** over half of the intervals refuse some, and the service is 82% busy. None is turned away, and it's 99% busy, if nobody refuses early, if the callers know the cutoff at once, or if they share one `Downstreams`.
 
