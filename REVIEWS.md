@@ -42,3 +42,42 @@ Each of these follows the written rules, and could still hurt a user.
 5. **A large cut holds a shared queue's lock.** Cutting a million requests of drawn ranks to 1 took 1.1s, and finding a million late took 0.8s. Rule 12 says that calls stay fast however long the queue is.
 6. **One time that's far ahead blinds a queue until the clock gets there.** After a call with a time an hour ahead, a request that waited 10 minutes wasn't late, and its delay was reported as 0s.
 7. **A limit of 0 panics.** That's as README.md says, but a service that passes `10 * workers` to `set_limit` meets it just as it loses its last worker.
+
+## 2027-01-06, second review, at 087cab5
+
+### What was tried
+All of it was through callers in another project, and it went where the first review hadn't. That review's bug is still open.
+- A service that's slow or rushed for a few seconds, and then gets just the traffic that it had before, with some of that in batches. This found the one bug.
+- Ten workers, with arrivals at random times, and with random or very unequal times for each request.
+- Two services whose timers are out of step, combined as `stricter` and as `looser` do, at 2 to 50 times their capacity, by callers who always know the cutoffs. They all settled, and turned away at most 0.2% of the important requests.
+- Groups against SipHash-1-3 written anew in Python, for 20,000 names of up to 300 bytes, before and after 1970. All agreed.
+- Requests that aren't whole numbers (an optional that's none, a NaN and a `unique type`), every setting at its least and its most, and all 65,536 ordinary ranks at once. Nothing was wrong. With importance 255 in use, an interval ends in under 0.1ms.
+
+### Bug: after a short overload, a nearly idle service can refuse all of its users for good
+**Input.** A `RequestQueue` has a limit of 1,000, a longest wait of 1s and the default settings. Each millisecond, the requests arrive and then one is taken, so it can start 1,000 a second. An interval ends every second. Nobody refuses early, and the traffic never changes:
+- Users send one request every 2ms, at importance 0 and a drawn group.
+- A job sends 60 exempt requests together, 100ms into each second.
+
+From 60s until 64s the service is slow, and takes a request only every 10ms. Then it's as fast as before. Run it for an hour.
+
+**Right answer.** Everyone gets back in. NOTES.md's rule 7 says "Once the overload is over, everyone gets back in", and it's over at 64s: the traffic is 56% of the capacity. Without the slow spell, the same hour has no refusal at all.
+
+**What it did.** The cutoff went to 1/0, and was still there at the end of the hour:
+
+| Each interval | Cutoff | Users' requests refused | Started | Dropped | Mean delay |
+|-|-|-|-|-|-|
+| Before the slow spell | 0/0 | 0 of 500 | 560 | 0 | 6.4ms |
+| Once its backlog is gone | 1/0 | **500 of 500** | 60 | 0 | 29.5ms |
+
+So **a service that's 6% busy refuses every user,** with an empty queue at the end of each interval. Three seeds gave the same, and so did callers who refuse early. With a slow spell of 10s, it also happens:
+- with a limit of 100, with a plain `Shedder`, and with batches of 50 or 100
+- if the job is at importance 2 and not exempt, and then some of its own requests are refused for good too
+- if the service is never slow, but gets a rush of 2,000 a second at importance 1 for those 10s
+- with ten workers, random arrivals and random times for each request, averaging 10ms, if the batch is 80
+
+With no batch, or one of 40, everyone gets back in. No claim is false here, since these intervals count as overloaded, and README.md says that the proofs don't promise calm ones. But no owner would want four slow seconds to become an outage with no end. It isn't the first review's point about bursts either: the batch fits the queue many times over, and nothing is dropped once the backlog is gone.
+
+### For the owner to decide
+Both follow the written rules, and could still hurt a user.
+1. **If the unimportant requests are the costly ones, the cutoff never settles, and important users pay.** Ten workers, behind the same queue, get 500 important requests a second that take 10ms each, which is half of their time. They also get 15 a second at importance 0 that take 1s each, such as reports. About every 15s, the cutoff comes down into importance 0, and then jumps as high as 1/199. Over the last 600s of 1,200, with three seeds, **22 to 26% of the important requests were turned away,** while the workers were half idle. It's 7 to 10% with a limit of 100, and 1 to 2% if importance 0 sends 150 that take 100ms. If it sends the same work as 1,500 that take 10ms, it's under 1%, and they're 96% busy. Neither README.md nor NOTES.md says that requests have to cost about the same.
+2. **An older report replaces a newer one in `Downstreams`.** Recording 1/2 for a service, and then the open cutoff with a time 2s earlier, leaves it open. So a caller that records responses out of order sends doomed work until the next one. The queue allows for times that are out of order, and this doesn't.
