@@ -1,8 +1,5 @@
 # Notes
 
-## Open questions
-- **Should cutting the limit drop strictly from the back?** Its ticket says "from the back of the queue", and all of its cases have one rank. With mixed ranks, that could drop an exempt request, or keep a lower-ranked one than it drops, which rules 4 and 11 forbid. Those rules are kept: a cut chooses by rank, as a full queue does, and drops the chosen ones from the back. Wherever dropping strictly from the back would break neither rule, the answer is the same, and in the same order.
-
 ## Rules that must always hold
 1. Under one cutoff, my request is never refused while a lower-ranked one is admitted.
 2. My group stays the same until the scheduled reshuffle.
