@@ -1,0 +1,117 @@
+// Sends bursts to a service that has room for them, to see that they don't pass for an overload.
+
+import random
+import request_queue { RequestQueue }
+import shedder { Rank, Shedder }
+
+// Either kind of queue. Each call returns how many requests it turned away.
+trait Queue {
+  arrive(edit self, rank: Rank, now: MonotonicTime) -> Int
+  start_one(edit self, now: MonotonicTime) -> Int
+  end_interval(edit self, now: MonotonicTime) -> Int
+}
+
+type PackageQueue { queue: RequestQueue<()> = RequestQueue.new(limit: 1000, longest_wait: 1s) }
+
+PackageQueue is Queue {
+  fn arrive(edit self, rank: Rank, now: MonotonicTime) -> Int { @queue.offer((), rank, now).size }
+
+  fn start_one(edit self, now: MonotonicTime) -> Int { @queue.take(now).1.size }
+
+  fn end_interval(edit self, now: MonotonicTime) -> Int { @queue.end_interval(now).1.size }
+}
+
+// A plain shedder, in front of a queue with no limit.
+type OwnQueue { gate: Shedder = Shedder.new(), waiting: Deque<MonotonicTime> = Deque() }
+
+OwnQueue is Queue {
+  fn arrive(edit self, rank: Rank, now: MonotonicTime) -> Int {
+    if not @gate.admit(rank) { return 1 }
+    @waiting.push_back(now)
+    0
+  }
+
+  fn start_one(edit self, now: MonotonicTime) -> Int {
+    if @waiting.pop_front() is some(since) { @gate.report_delay(now - since) }
+    0
+  }
+
+  fn end_interval(edit self, _now: MonotonicTime) -> Int {
+    _ = @gate.end_interval()
+    0
+  }
+}
+
+// In a slow spell, a request starts only at every tenth step. In a rush, two more arrive at each.
+type Upset = slow_spell | rush
+
+// A service that starts one request at each step, and ends an interval each second. Its users send
+// a steady stream, and a job sends a batch at a time.
+data Plan {
+  steps_per_second: Int = 1000,
+  steps_per_user: Int = 2,
+  batch: Size = 60,
+  batch_at_step: Int = 100,
+  steps_per_batch: Int = 1000,
+  is_batch_exempt: Bool = true,
+  upset: Upset = :slow_spell,
+
+  // These are in seconds.
+  upset_from: Int = 60,
+  upset_until: Int = 64,
+  length: Int = 600,
+}
+
+fn draw_rank(edit rng: random.Rng, importance: u8) -> Rank {
+  :ordinary(importance, u8(rng.below(256)))
+}
+
+// Returns how many requests were turned away in each second.
+fn Plan.run<Q: Queue>(self, take queue: Q, seed: u64 = 1) -> List<Int> {
+  var rng = random.new(seed), turned_away = List<Int>(), now = Clock.monotonic()
+  for second in 0..@length {
+    is_upset = @upset_from <= second < @upset_until
+    var away = 0
+    for step in second * @steps_per_second..(second + 1) * @steps_per_second {
+      if step % @steps_per_user == 0 { away += queue.arrive(draw_rank(edit rng, 0), now) }
+      if step % @steps_per_batch == @batch_at_step {
+        for _ in 0..@batch {
+          away += queue.arrive(if @is_batch_exempt { :exempt } else { draw_rank(edit rng, 2) }, now)
+        }
+      }
+
+      if is_upset and @upset is :rush {
+        for _ in 0..2 { away += queue.arrive(draw_rank(edit rng, 1), now) }
+      }
+
+      if not (is_upset and @upset is :slow_spell) or step % 10 == 0 { away += queue.start_one(now) }
+      now += 1s / @steps_per_second
+    }
+
+    turned_away.push(away + queue.end_interval(now))
+  }
+
+  turned_away
+}
+
+fn Plan.run_either(self, has_own_queue: Bool, seed: u64 = 1) -> List<Int> {
+  if has_own_queue { @run(OwnQueue {}, seed) } else { @run(PackageQueue {}, seed) }
+}
+
+test "everyone gets back in after four slow seconds, though a batch comes each second" {
+  turned_away = Plan {}.run_either(has_own_queue: each(false, true))
+  expect turned_away[..60].sum() == 0
+  expect turned_away[60..65].sum() > 0
+  expect turned_away[240..].sum() == 0
+}
+
+test "everyone gets back in whatever the batch's size or rank, and whatever upset the service" {
+  plan = each(
+    Plan { batch: 100, upset_until: 70 },
+    Plan { is_batch_exempt: false, upset_until: 70 },
+    Plan { upset: :rush, upset_until: 70 },
+    Plan { batch: 200, upset_until: 60 },
+  )
+
+  expect plan.run_either(has_own_queue: each(false, true))[240..].sum() == 0
+}
