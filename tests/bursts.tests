@@ -115,3 +115,31 @@ test "everyone gets back in whatever the batch's size or rank, and whatever upse
 
   expect plan.run_either(has_own_queue: each(false, true))[240..].sum() == 0
 }
+
+// Draws traffic that takes at most 90% of the capacity. An exempt batch can fall anywhere in an
+// interval. Any other changes size with the cutoff, so it's cleared before the interval ends.
+fn Plan.draw(edit rng: random.Rng) -> Plan {
+  steps = rng.choice([100, 125, 200]) else panic("there are choices")
+  steps_per_user = rng.between(2, 5)
+  batch = rng.between(0, steps * 9 / 10 - steps / steps_per_user)
+  steps_to_clear = (batch * steps_per_user).ceil_div(steps_per_user - 1)
+  is_batch_exempt = rng.chance(0.5)
+  Plan {
+    steps_per_second: steps,
+    steps_per_user,
+    batch,
+    batch_at_step: rng.below(if is_batch_exempt { steps } else { steps - steps_to_clear }),
+    steps_per_batch: steps,
+    is_batch_exempt,
+    upset: if rng.chance(0.5) { :slow_spell } else { :rush },
+    upset_from: 5,
+    upset_until: rng.between(5, 15),
+    length: 330,
+  }
+}
+
+test "a service that clears its queue in each interval lets everyone back in" (seed: u64) {
+  var rng = random.new(seed)
+  plan = Plan.draw(edit rng)
+  expect plan.run_either(has_own_queue: rng.chance(0.5), seed)[300..].sum() == 0
+}
