@@ -3,7 +3,7 @@
 ## Rules that must always hold
 1. Under one cutoff, my request is never refused while a lower-ranked one is admitted.
 2. My group stays the same until the scheduled reshuffle.
-3. An overloaded or lossy interval never loosens the cutoff.
+3. A real overload is shed, and an overloaded or lossy interval never loosens the cutoff.
 4. An exempt request always passes, and the queue never turns one away.
 5. Overload moves the cutoff far enough to shed the needed amount, and no further.
 6. Work is refused early only if a service that it needs said that it would refuse it.
@@ -16,6 +16,7 @@
 13. Setting the limit loses no request: each one that was waiting is still waiting, or is handed back exactly once.
 14. If all those that aren't late fit the new limit, none of them is dropped.
 15. Setting the limit doesn't move the cutoff.
+16. A service that keeps clearing its queue, with time to spare, doesn't refuse my requests for good, within the limits that README.md gives.
 
 ## Other rules
 - Everyone is reshuffled at once, at each multiple of the period since 1970. A task that spans a reshuffle keeps its place only if it keeps its rank.
@@ -23,6 +24,7 @@
 - The same secret, period and user give the same group in every release.
 - A hold is on a rank and not on a user, so it lasts across a reshuffle.
 - Exempt requests count as load, so enough of them push out everything else.
+- A mean delay above the target isn't enough to make an interval overloaded, since a burst can excuse it. So the interval in which the last of a backlog is worked off is usually calm.
 - An overload lasts until the next calm interval, and a stall neither starts nor ends one. So an overload that follows a calm interval and then a stall has its own known capacity.
 - A lossy interval that counts as stalled doesn't start an overload either, so the few that started in it aren't taken as the known capacity.
 - A drop counts in the interval in which it's found, whenever its request arrived. Those that ending an interval finds late count in the one that's ending.

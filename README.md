@@ -103,7 +103,7 @@ fn main() {
 
 | Setting | Default | Meaning |
 |-|-|-|
-| `target_delay` | 20ms | An interval is overloaded if its mean delay is above this. |
+| `target_delay` | 20ms | An interval is overloaded if its mean delay is above this, unless [a burst excuses it](#bursts). |
 | `drain_time` | 2s | How soon to work off the excess delay. Keep it to two intervals or more. |
 | `max_shed_percent` | 50 | The most of the admitted requests that one interval sets out to shed. |
 | `growth_percent` | 5 | How many more a calm interval may try, when the service is near its capacity. |
@@ -111,12 +111,24 @@ fn main() {
 
 ## Drops as a sign of overload
 
-A short queue keeps the delay low however overloaded the service is, so drops count too. A refusal isn't a drop. A lossy interval is overloaded, whatever its delay, if something started in it, and an earlier interval was lossy or overloaded, with no calm one since. Any other lossy interval leaves the cutoff where it is, unless its delay is above the target. So the drops of one short pause shed nobody.
+A short queue keeps the delay low however overloaded the service is, so drops count too. A refusal isn't a drop. A lossy interval is overloaded, whatever its delay, if something started in it, and an earlier interval was lossy or overloaded, with no calm one since. Any other lossy interval leaves the cutoff where it is, unless its delay shows an overload. So the drops of one short pause shed nobody.
 
 That has limits:
 - **A pause that spans two intervals can shed users,** since both can be lossy.
-- **Lossy intervals that alternate with calm ones shed nobody,** unless their delay is above the target.
+- **Lossy intervals that alternate with calm ones shed nobody,** unless their delay shows an overload.
 - **A very short queue leaves the service partly idle,** since it drops part of any burst, and that's taken for an overload. See the figures under [In a simulated queue](#in-a-simulated-queue).
+
+## Bursts
+
+The requests of a burst wait for each other, however idle the service is, so a long delay isn't always an overload.
+
+**A mean delay above the target is *excused* if the service kept up.** That means that some requests started *promptly*, which is within `target_delay`, and that there were more of those than it fell behind by, which is the number admitted less the number started. Such an interval loosens the cutoff like any calm one, unless it's lossy or its queue grew, when the cutoff stays where it is.
+
+That has limits:
+- **A burst that's still waiting when an interval ends can pass for an overload,** unless the last interval left about as much. If such bursts come every few intervals, they can keep users out for good. With room for 1,000 requests a second and 500 from users, a batch of 800 every 5s gets 60 to 80% of the users refused. After a slow spell, one of 200 that comes 100ms before the end of every second interval gets them all refused. Spread such a batch out, or set `target_delay` above the mean wait within it.
+- **A burst that the service gets through is never shed,** however long its requests wait.
+- **An overload that's mild, or that begins late in an interval, can be shed an interval later.**
+- **Requests that skip your own queue start promptly however long it is,** and so hide an overload of up to their own number.
 
 ## Hot groups
 
@@ -157,8 +169,8 @@ Make this check before your own `admit`, so that doomed work isn't counted as yo
 ## What's proved
 
 An interval is *lossy* if its drops are over `tolerance_percent` of its drops and starts together. Each interval is of one of three kinds:
-- It's *overloaded* if its mean delay is above the target. So is a lossy one in which something started, if an earlier one was lossy or overloaded, with no calm one since.
-- Otherwise it's *stalled* if it's lossy, or if it admitted requests but none started.
+- It's *overloaded* if its mean delay is above the target, and isn't [excused](#bursts). So is a lossy one in which something started, if an earlier one was lossy or overloaded, with no calm one since.
+- Otherwise it's *stalled* if it's lossy, if it admitted requests but none started, or if its delay is excused but it admitted more than it started and dropped.
 - Any other is *calm*.
 
 The *known capacity* is the most requests that started in one interval of the latest overload.
@@ -179,10 +191,11 @@ The *known capacity* is the most requests that started in one interval of the la
 
 **Intervals**
 - A shedder's `end_interval` acts on, and returns, exactly the arrivals, the drops and the delays that were reported since the last one. The delays' mean is rounded down to a microsecond, and their total stops at about 36,000 years.
+- A delay is excused exactly by the rules under [Bursts](#bursts). So an interval is calm, whatever its delay, if it started as many as it admitted, one of them promptly, and dropped none.
 - A stalled interval keeps the cutoff and the known capacity.
 
 **Shedding**
-- An overloaded or lossy interval never loosens the cutoff, of a plain shedder or of a queue.
+- An overloaded or lossy interval never loosens the cutoff, of a plain shedder or of a queue. Nor does one whose delay is above the target while its queue grows.
 - An overloaded interval moves the cutoff just far enough to have shed the needed amount of its arrivals, or else all that weren't exempt. Groups are shed whole, so the last one can overshoot that amount, and `max_shed_percent` too.
 - The needed amount brings what's admitted down to what started, less a share for the backlog. That share is the delay above the target divided by `drain_time`, and at most half. The amount is limited to `max_shed_percent` of what was admitted, rounded up.
 

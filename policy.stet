@@ -9,7 +9,7 @@ pub type Percent = Int where 1 <= it <= 100
 pub type Tolerance = Int where 0 <= it <= 100
 
 pub data Settings {
-  // An interval is overloaded if its mean queueing delay is above this.
+  // An interval is overloaded if its mean queueing delay is above this, unless a burst excuses it.
   target_delay: Delay = 20ms,
 
   // How soon to work off the delay that's above the target. Keep it to two intervals or more, or
@@ -43,10 +43,14 @@ pub data Traffic {
 
   // Whether it was lossy, and an earlier interval was lossy or overloaded, with no calm one since.
   is_loss_sustained: Bool = false,
+
+  // Whether the mean delay was above the target, but is put down to a burst and not an overload.
+  is_delay_excused: Bool = false,
 }
 
 // An interval is stalled if it admitted requests but started none, so that there's no delay to
-// read. So is a lossy one that may have been just a short pause.
+// read. So is a lossy one that may have been just a short pause, and one whose burst left a longer
+// queue behind, since that may be the start of an overload.
 pub type Load = calm | overloaded | stalled
 
 pub fn Settings.is_lossy(self, dropped: Size, started: Size) -> Bool {
@@ -56,20 +60,38 @@ pub fn Settings.is_lossy(self, dropped: Size, started: Size) -> Bool {
   dropped * (100 - @tolerance_percent) > started * @tolerance_percent
 }
 
+// Whether the service kept up with an interval's requests, however long some of them waited. One
+// that starts promptly, which is within the target delay, shows that there was no standing queue.
+// An overload begins with a few of those too, but falls behind by more.
+internal fn has_kept_up(admitted: Size, started: Size, started_promptly: Size) -> Bool {
+  started_promptly > max(admitted - started, 0)
+}
+
 pub fn Settings.load(self, traffic: Traffic) -> Load {
   spec is_slow = traffic.delay is some(delay) and delay > @target_delay
   spec is_lossy = @is_lossy(traffic.dropped, traffic.started)
+  spec has_queue_grown = traffic.admitted > traffic.started + traffic.dropped
 
   claim never panics
   claim (result is :overloaded)
-    == (is_slow or (is_lossy and traffic.started > 0 and traffic.is_loss_sustained))
+    == ((is_slow and not traffic.is_delay_excused)
+      or (is_lossy and traffic.started > 0 and traffic.is_loss_sustained))
   claim (result is :stalled)
     == (result is not :overloaded
-      and (is_lossy or (traffic.delay is none and traffic.admitted > 0)))
+      and (is_lossy
+        or (traffic.is_delay_excused and has_queue_grown)
+        or (traffic.delay is none and traffic.admitted > 0)))
 
-  if traffic.delay is some(delay) and delay > @target_delay { return :overloaded }
+  if traffic.delay is some(delay) and delay > @target_delay and not traffic.is_delay_excused {
+    return :overloaded
+  }
+
   if @is_lossy(traffic.dropped, traffic.started) {
     return if traffic.started > 0 and traffic.is_loss_sustained { :overloaded } else { :stalled }
+  }
+
+  if traffic.is_delay_excused and traffic.admitted - traffic.started > traffic.dropped {
+    return :stalled
   }
 
   // A cutoff that admits nothing causes no reports, so it would never loosen if it waited for one.

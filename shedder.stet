@@ -35,6 +35,9 @@ pub port type Shedder {
   current: Cutoff = Cutoff.open(),
   arrivals: Histogram = Histogram.new(),
   started: Size = 0,
+
+  // Those of them that waited no longer than the target delay.
+  started_promptly: Size = 0,
   total_delay: Delay = 0s,
   dropped: Size = 0,
   stride: Stride = 1,
@@ -53,6 +56,7 @@ pub port type Shedder {
   // recovery.stet uses this to bound the time that it takes for everyone to get back in.
   calm_run: ProofOnly<CalmRun> = proof_only(CalmRun {}),
 }
+  claim @started_promptly <= @started
   claim 0 <= @calm_run.roomy <= @calm_run.intervals and @stride > min(@calm_run.intervals, 255)
   claim 0 <= @calm_run.held <= min(@calm_run.intervals, 128 - @holds.time_left())
   claim @holds.time_left() == 0 or @calm_run.held == @calm_run.intervals
@@ -67,7 +71,9 @@ pub port type Shedder {
   claim every pub method except [end_interval] { @current == old @current }
   claim every pub method except [admit, end_interval] { identical(@arrivals, old @arrivals) }
   claim every pub method except [report_delay, end_interval] {
-    @started == old @started and @total_delay == old @total_delay
+    @started == old @started
+      and @started_promptly == old @started_promptly
+      and @total_delay == old @total_delay
   }
   claim every pub method except [report_drop, end_interval] { @dropped == old @dropped }
   claim every pub method except [end_interval] {
@@ -127,11 +133,13 @@ pub fn Shedder.admit(edit self, rank: Rank) -> Bool {
 // not a sample, since the number of reports is taken as what the service can get through.
 pub fn Shedder.report_delay(edit self, delay: Delay) {
   claim @started == old @started + 1
+  claim @started_promptly == old @started_promptly + Int(delay <= @settings.target_delay)
 
   // A Duration stops at 2^60 microseconds, which is some 36,000 years.
   claim @total_delay.micros() == min((old @total_delay).micros() + delay.micros(), 1 << 60)
 
   @started += 1
+  if delay <= @settings.target_delay { @started_promptly += 1 }
   @total_delay += delay
 }
 
@@ -150,6 +158,8 @@ pub fn Shedder.end_interval(edit self) -> Traffic {
   spec its_room = (old @settings).room_to_grow(result, old @known_capacity)
   spec its_floor = (old @holds).floor(arrivals, its_room)
   spec is_lossy = (old @settings).is_lossy(old @dropped, old @started)
+  spec is_slow = result.delay is some(mean) and mean > (old @settings).target_delay
+  spec has_kept_up = old @started_promptly > max(result.admitted - result.started, 0)
 
   claim terminates
   claim never panics
@@ -157,6 +167,7 @@ pub fn Shedder.end_interval(edit self) -> Traffic {
   claim result.admitted == arrivals.total - arrivals.refusals(before)
   claim result.started == old @started and result.dropped == old @dropped
   claim result.is_loss_sustained == (is_lossy and old @is_strained)
+  claim result.is_delay_excused == (is_slow and has_kept_up)
 
   // The delay is the mean of those reported, rounded down to a microsecond.
   claim (result.delay is none) == (result.started == 0)
@@ -167,14 +178,20 @@ pub fn Shedder.end_interval(edit self) -> Traffic {
   claim @is_interval_empty() and @arrivals.remembers(arrivals, before)
   claim if @settings.load(result) is :stalled { @cutoff() == before }
 
-  // Overload never lets in a request that was being refused.
-  claim if old @started > 0 and old @total_delay / old @started > @settings.target_delay {
+  // Overload never lets in a request that was being refused. Nor does any long delay while the
+  // queue is growing.
+  claim if is_slow and (not has_kept_up or result.admitted > result.started + result.dropped) {
     every rank: Rank { before.admits(rank) or not @cutoff().admits(rank) }
   }
 
   // Nor does a lossy interval, whatever its kind.
   claim if is_lossy {
     every rank: Rank { before.admits(rank) or not @cutoff().admits(rank) }
+  }
+
+  // A service that got through all that it admitted, and had no standing queue, never sheds more.
+  claim if result.started >= result.admitted and result.dropped == 0 and old @started_promptly > 0 {
+    @settings.load(result) is :calm
   }
 
   // It sheds the needed amount, or else all that it can, and no nearer cutoff would have.
@@ -290,19 +307,24 @@ pub fn Shedder.end_interval(edit self) -> Traffic {
 
   @arrivals.roll_over(cutoff_in_force)
   @started = 0
+  @started_promptly = 0
   @total_delay = 0s
   @dropped = 0
   traffic
 }
 
 fn Shedder.traffic(self) -> Traffic {
+  admitted = @arrivals.total - @arrivals.refused_by(@current)
+  delay: Delay? = if @started == 0 { none } else { @total_delay / @started }
+  is_slow = delay is some(mean) and mean > @settings.target_delay
   Traffic {
     arrived: @arrivals.total,
-    admitted: @arrivals.total - @arrivals.refused_by(@current),
+    admitted,
     started: @started,
-    delay: if @started == 0 { none } else { @total_delay / @started },
+    delay,
     dropped: @dropped,
     is_loss_sustained: @is_strained and @settings.is_lossy(@dropped, @started),
+    is_delay_excused: is_slow and policy.has_kept_up(admitted, @started, @started_promptly),
   }
 }
 

@@ -56,6 +56,22 @@ test "a stalled service isn't mistaken for a calm one" {
   expect shedder.run_interval(0, 0s) == :ordinary(0, 56)
 }
 
+// The cutoff admits 200, and all but the prompt ones wait a second more than the target.
+test "a long delay is an overload unless more started promptly than the service fell behind by" {
+  (prompt, late, group) = each(
+    (0, 200, 156),  // There's a standing queue.
+    (1, 199, 55),   // It got through them all.
+    (1, 250, 55),
+    (11, 179, 56),  // It's 10 behind, which may or may not be a burst.
+    (10, 180, 155),
+  )
+
+  var shedder = Shedder.new()
+  expect shedder.run_interval(200, 21ms) == :ordinary(0, 56)
+  for _ in 0..prompt { shedder.report_delay(20ms) }
+  expect shedder.run_interval(late, 1020ms) == :ordinary(0, u8(group))
+}
+
 test "the known capacity is the most that started in any interval of an overload" {
   var shedder = Shedder.new()
   for (started, known) in [(150, 150), (200, 200), (90, 200)] {

@@ -2,7 +2,7 @@
 
 import random
 import request_queue { RequestQueue }
-import shedder { Rank, Shedder }
+import shedder { Rank, Settings, Shedder }
 
 // Either kind of queue. Each call returns how many requests it turned away.
 trait Queue {
@@ -142,4 +142,18 @@ test "a service that clears its queue in each interval lets everyone back in" (s
   var rng = random.new(seed)
   plan = Plan.draw(edit rng)
   expect plan.run_either(has_own_queue: rng.chance(0.5), seed)[300..].sum() == 0
+}
+
+// README.md gives these as the limits of the rules.
+test "a burst that outlasts its interval can keep users out for good" {
+  plan = Plan { batch: 800, steps_per_batch: 5000 }
+  turned_away = plan.run_either(has_own_queue: each(false, true))[300..].sum()
+  expect 60 <= 100 * turned_away / (300 * 500) <= 80
+}
+
+test "so can a short one that a plain shedder sees half of, unless the target delay allows for it" {
+  (target_delay, percent) = each((20ms, 100), (100ms, 0))
+  plan = Plan { batch: 200, batch_at_step: 900, steps_per_batch: 2000 }
+  turned_away = plan.run(OwnQueue { gate: Shedder.new(Settings { target_delay }) })[300..].sum()
+  expect turned_away == 300 * 500 * percent / 100
 }

@@ -62,16 +62,26 @@ fn Model.end_interval(edit self) -> Traffic {
   is_lossy = @drops * 100 > @settings.tolerance_percent * (@drops + started)
   is_loss_sustained = is_lossy and @troubles.has(true)
   @troubles.push(is_lossy)
-  if delay is some(mean) and mean > @settings.target_delay {
-    @shed(admitted, started, excess: mean - @settings.target_delay)
-  } else if is_loss_sustained and started > 0 {
-    @shed(admitted, started, excess: 0s)
-  } else if not is_lossy and (started > 0 or admitted == 0) {
+  excess = max((delay else 0s) - @settings.target_delay, 0s)
+  prompt = @delays.count(micros => micros * 1us <= @settings.target_delay)
+  is_delay_excused = excess > 0s and prompt > 0 and started + prompt > admitted
+  is_burst_left_over = is_delay_excused and started + @drops < admitted
+  if (excess > 0s and not is_delay_excused) or (is_loss_sustained and started > 0) {
+    @shed(admitted, started, excess)
+  } else if not is_lossy and not is_burst_left_over and (started > 0 or admitted == 0) {
     @let_back_in(admitted)
   }
 
-  arrived = @arrivals.size
-  traffic = Traffic { arrived, admitted, started, delay, dropped: @drops, is_loss_sustained }
+  traffic = Traffic {
+    arrived: @arrivals.size,
+    admitted,
+    started,
+    delay,
+    dropped: @drops,
+    is_loss_sustained,
+    is_delay_excused,
+  }
+
   @last_admitted.retain(place => place < cutoff)
   @last_admitted.extend(@arrivals.filter(place => place >= cutoff))
   @arrivals.clear()
