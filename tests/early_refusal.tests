@@ -92,3 +92,18 @@ test "callers that refuse early don't flood the service again and again" {
   outcome = plan.measure(intervals, seed: each(1, 2, 3))
   expect outcome.important_turned_away == 0 and outcome.busy >= 90
 }
+
+// The important requests fit, and the others are 2 to 10 times the capacity.
+test "whatever their rates and the interval, early refusal costs important users nothing" (
+  seed: u64,
+) {
+  var rng = random.new(seed)
+  plan = Plan {
+    ticks_per_interval: rng.between(25, 100),
+    important_per_tick: rng.between(5, 9),
+    unimportant_per_tick: rng.between(20, 100),
+  }
+
+  outcome = plan.measure(intervals: 6000 / plan.ticks_per_interval, seed)
+  expect outcome.important_turned_away == 0 and outcome.busy >= 90
+}
