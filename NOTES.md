@@ -8,7 +8,7 @@
 5. Overload moves the cutoff far enough to shed the needed amount, and no further.
 6. Work is refused early only if a service that it needs said that it would refuse it.
 7. Once the overload is over, everyone gets back in: as soon as README.md's table says if no group is held, and otherwise at most 128 calm intervals later.
-8. An importance that was too busy to fit is let back in a part at a time, even if its callers refuse early.
+8. An importance that was too busy to fit is let back in a part at a time, even if its callers refuse early, within the limits that README.md gives.
 9. A held group is never let in until its hold ends, and a hold never keeps out anyone who ranks above that group.
 10. Every request that I offer to the queue is either still waiting, or has come back exactly once: taken, refused or dropped.
 11. A full queue never drops my request to make room while it keeps a lower-ranked one, whether it's full from an offer or from a cut in its limit.
@@ -30,4 +30,5 @@
 - A drop counts in the interval in which it's found, whenever its request arrived. Those that ending an interval finds late count in the one that's ending.
 - Reading the queue's cutoff, its limit or its size drops nobody, so the size includes late requests that no call has found yet.
 - A refused group's last size is kept however long it's refused, and across a reshuffle. An importance that grew while its callers refused it early can flood the service once, before its new size is known.
+- Recovery doesn't take the groups next to the cutoff to be empty just because they sent nothing. It goes by their last sizes, unless their importance is sending, and its admitted groups are smaller.
 - An importance that has arrived once counts toward the recovery for the shedder's whole life. Those that never have don't slow it, so their numbering may have gaps.

@@ -166,6 +166,13 @@ fn main() {
 
 Make this check before your own `admit`, so that doomed work isn't counted as your load. A report expires after `max_age` (3s by default), so a service that refused everyone gets tried again. To combine cutoffs yourself, use `a.stricter(b)` for work that needs both services, and `a.looser(b)` for work that can use either.
 
+Groups whose callers refuse early look empty, so the service expects each refused group to be as large as when it was last admitted. **That size is taken to be out of date only as far as the admitted groups of its importance have shrunk, and silence doesn't show that they have,** since a caller that sends nothing hasn't heard the new cutoff. [What's proved](#whats-proved) has the exact rule, under Recovery.
+
+That has limits:
+- **Keep `max_age` to a dozen of the service's intervals or fewer.** Each calm interval lets in a little more, and a silent caller sends all of that at once when its report expires. With 40 intervals, 800 important requests a second and 5,200 others, a service that can take 1,000 is flooded again and again, and turns away about 9% of the important ones.
+- **A small caller that's up to date can hide a large one that isn't,** if they send at the same importance. A shorter `max_age` helps here too.
+- **An importance that has really gone silent comes back only as fast as its rush would fit,** and holds up those below it. On an idle service, that's 14 intervals if it sent 5 times the capacity, and 129 if it sent 50 times.
+
 ## What's proved
 
 An interval is *lossy* if its drops are over `tolerance_percent` of its drops and starts together. Each interval is of one of three kinds:
@@ -203,7 +210,7 @@ The *known capacity* is the most requests that started in one interval of the la
 - A calm interval lets in as many groups as its two limits and any hold allow, and no more. Only the groups of importances that have ever arrived count.
   - Its *stride* limits the groups. That's 1 after an overload. It then grows by 1 with each calm interval, or doubles while over a tenth of the known capacity is unused, up to 256.
   - Its *room* limits the requests that it expects from those groups, though one group always gets in unless it's held. It's `growth_percent` of what was admitted, or half of the unused capacity if that's more.
-  - From each group, it expects the larger of that interval's arrivals and the group's *last size*, which is its arrivals in the last interval that admitted it. In the importance that's just below the cutoff, it may go by the arrivals alone.
+  - From each group, it expects the larger of that interval's arrivals and the group's *last size*, which is its arrivals in the last interval that admitted it. In the importance that's just below the cutoff, it may expect less than the last size. Once part of that importance is in, it never does if the importance sent nothing, or if its admitted groups average at least that size.
 - Whatever the traffic, everyone is back after this many calm intervals with no overloaded one among them. If a group is held, add the calm intervals that its hold lasts, which are at most 128, to either column. An interval is *roomy* if what it expects from the groups within its stride fits its room.
 
   | Importances that have ever arrived | Roomy calm intervals | Or any calm intervals |
@@ -227,7 +234,7 @@ The *known capacity* is the most requests that started in one interval of the la
 
 **Where the proofs stop**
 - They're about one interval's counts. They don't say that the next interval's traffic will be like them, that the delay will fall, or that calm intervals will come.
-- **They don't say that a busy importance comes back a part at a time.** The limits on recovery count only requests that arrived. A caller that's still refusing early by an old cutoff sends none, so its groups look empty, and it can then flood the service again and again. [REVIEWS.md](REVIEWS.md) has a case.
+- **They don't say that a busy importance comes back a part at a time.** They limit each move, but a caller that's still refusing early by an old cutoff can meet several moves at once. [Refusing doomed work early](#refusing-doomed-work-early) says when that floods the service.
 - The rules on intervals, shedding, recovery and holds are proved of a `Shedder`. A `RequestQueue` has one inside, but it's only tested that the queue reports each arrival, delay and drop to it, and keeps what it has learned.
 - They take it on trust that you report every request that starts and every drop, pass the right time and user, and record each cutoff under the right service.
 - The queue is proved with whole numbers as its requests, and never looks at a request.
@@ -243,7 +250,7 @@ The types' ranges, such as that a delay isn't negative, are checked wherever you
 - The queue's orders: that a take gives the oldest, that the newest goes among equal ranks, that calls other than `set_limit` leave no late request, that late ones are handed back first, and that a cut's excess follows them newest first. Those, and what it reports to its shedder, are compared with a plain list over drawn runs of calls, which also set the limit.
 - The queue's speed and memory. With a limit of 100,000, a million offers of drawn ranks, with a take after every second one, take about a second. Measured by hand, that uses 13 MB, and so do 50 million. With 100,000 waiting, setting the limit a million times and then cutting it to 1 takes about 50ms. A cut's time grows with the number that it drops.
 - Sharing among cores, and the defaults of the settings.
-- That last sizes, which may be out of date, never stop the importance just below the cutoff from doubling the groups that it has in. So a rush that's over costs a service with room to spare up to 9 intervals for each importance, unless a group is held. Three that each sent 1.7 times its capacity are back in 13 intervals, or in 23 if each sent 50 times.
+- Which last sizes are cut, and how far. It's those of the groups nearest the cutoff, one more than their importance has in, and they're cut to the mean arrivals of those that are in, or to 0 if none is. So an importance that has shrunk can double the groups that it has in, and a rush that's over costs a service with room to spare up to 9 intervals for each importance, unless a group is held or the importance has gone silent. Three that each sent 1.7 times its capacity are back in 13 intervals, or in 23 if each sent 50 times.
 - How long steady traffic takes to get back in, when its refused requests keep arriving. From a cutoff that refuses all of 700 requests an interval, it's 9, 24 and 264 intervals for 1, 16 and 256 importances if the known capacity is 1,000. If that's only 1, it's 84, 107 and 291.
 - How the cutoff settles, and how well a hold spares those above a hot group, which are described below.
 
@@ -265,6 +272,8 @@ The service starts 1,000 requests a second from a queue with no limit, unless on
 - A hot group that ranks high costs far more. At twice the capacity, with one importance and 60% of the requests in group 200, that group gets in for 4 intervals, and those above it for all 600. But the 200 groups below it are shut out with it, so the service averages 18% busy. Waits stay under 500ms, or under 1.1s if callers refuse early.
 
 **With a hot group of any rank,** drawn to send 1.1 to 5 times the capacity while those above it need 30 to 90%, the first 200 intervals are left to settle. At most a fifth of the next 200 refuse anyone above it.
+
+**With two callers that each refuse early by their own `Downstreams`,** a `RequestQueue` has a limit of 1,000, and intervals of 250ms to 1s. One caller sends 500 to 900 important requests a second, and the other 2,000 to 10,000 that aren't. The first minute is left to settle. Over the next, under 1% of the important requests are turned away, and the service is at least 90% busy.
 
 **With a `RequestQueue`,** and the even load at twice the capacity, the first 60 intervals are left to settle, and the figures are for the next 60.
 - With a limit of 15, no important request is turned away, and at most 5% of those admitted are dropped.

@@ -175,12 +175,40 @@ internal fn Histogram.tighten(self, cutoff: Cutoff, needed: Size) -> Cutoff {
   Cutoff { position }
 }
 
+// The arrivals from one position up to another.
+fn Histogram.count_between(self, from: Position, to: Position) -> Size {
+  claim terminates
+  claim never panics
+  claim result == max(@refusals(Cutoff { position: to }) - @refusals(Cutoff { position: from }), 0)
+
+  end = min(to, @counts.size)
+  var count: Size = 0
+  for position in from..end {
+    invariant count == @counts[min(from, @counts.size)..min(position, @counts.size)].sum()
+
+    count += @counts[position]
+  }
+
+  count
+}
+
+// The mean size of the groups that a cutoff has in, of the importance that's next in line, or 0 if
+// it has none in yet. It's unknown if that importance is silent, since its callers may still be
+// refusing early by an older cutoff.
+fn Histogram.mean_admitted_size(self, cutoff: Cutoff) -> Size? {
+  groups_out = cutoff.position % group_count
+  if groups_out == 0 { return 0 }
+  first = cutoff.position - groups_out
+  if @count_between(first, first + group_count) == 0 { return none }
+  @count_between(cutoff.position, first + group_count) / (group_count - groups_out)
+}
+
 // How many requests to expect from a refused group, if it's let in.
 //
 // Once callers refuse work early, the groups below the cutoff look empty, so each is taken to be at
-// least as large as when it was last admitted. That's out of date if the rush is over, so the
-// nearest groups go by their counts alone. Those are of the importance that's next in line, and one
-// more than it already has in, so a wrong guess only about doubles its load.
+// least as large as when it was last admitted. That's out of date if the rush is over, so for the
+// nearest groups it's cut to the size of those that are in. They're of the importance that's next
+// in line, and one more than it already has in, so a wrong guess only about doubles its load.
 fn Histogram.expected_at(self, position: Position, cutoff: Cutoff) -> Size {
   claim @count_at(position) <= result <= max(@count_at(position), @last_size_at(position))
 
@@ -189,10 +217,25 @@ fn Histogram.expected_at(self, position: Position, cutoff: Cutoff) -> Size {
     result >= @last_size_at(position)
   }
 
+  // Nor that of one that's partly in, if it's silent or its admitted groups are no smaller.
+  spec first = cutoff.position - cutoff.position % group_count
+  spec end = first + group_count
+
+  claim if first <= position < cutoff.position {
+    spec below_end = @refusals(Cutoff { position: end })
+    spec is_silent = below_end == @refusals(Cutoff { position: first })
+    spec admitted = below_end - @refusals(cutoff)
+    if is_silent or admitted >= (end - cutoff.position) * @last_size_at(position) {
+      result >= @last_size_at(position)
+    }
+  }
+
   top = cutoff.position.round_up(group_count)
   groups_in = top - cutoff.position
   is_near = position >= top - group_count and cutoff.position - position <= groups_in + 1
-  if is_near { @count_at(position) } else { max(@count_at(position), @last_size_at(position)) }
+  var size = @last_size_at(position)
+  if is_near and @mean_admitted_size(cutoff) is some(mean) { size = min(size, mean) }
+  max(@count_at(position), size)
 }
 
 // How many more requests to expect after a move.

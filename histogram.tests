@@ -82,11 +82,25 @@ test "the groups of a lower importance are taken to be as large as when they wer
   expect histogram.loosen(cutoff_at(1, 10), room: 4, stride: 256) == cutoff_at(1, 0)
 }
 
-test "however large they were, an importance can double the groups that it has in" {
-  histogram = histogram_after_rush()
+test "however large they were, an importance that has shrunk can double the groups that it has in" {
+  var histogram = histogram_after_rush()
   expect histogram.loosen(cutoff_at(1, 0), room: 0, stride: 256) == cutoff_at(0, 255)
+  histogram.record(:ordinary(0, each(0, 250)))
   expect histogram.loosen(cutoff_at(0, 246), room: 0, stride: 256) == cutoff_at(0, 235)
   expect histogram.loosen(cutoff_at(0, 246), room: 10, stride: 256) == cutoff_at(0, 233)
+}
+
+test "an importance that's silent isn't taken to have shrunk" {
+  histogram = histogram_after_rush()
+  expect histogram.loosen(cutoff_at(0, 246), room: 0, stride: 256) == cutoff_at(0, 245)
+  expect histogram.loosen(cutoff_at(0, 246), room: 20, stride: 256) == cutoff_at(0, 242)
+}
+
+test "the nearest groups are taken to be no larger than those that are in, nor than they were" {
+  (sent, lowest) = each((20, 236), (29, 236), (40, 241), (50, 242), (900, 242))
+  var histogram = histogram_after_rush()
+  for _ in 0..sent { histogram.record(:ordinary(0, 250)) }
+  expect histogram.loosen(cutoff_at(0, 246), room: 20, stride: 256) == cutoff_at(0, u8(lowest))
 }
 
 test "a group's size is replaced once it's admitted again, even if it sends nothing" {

@@ -4,25 +4,27 @@
 import downstreams { Downstreams }
 import random
 import request_queue { RequestQueue, TurnedAway }
-import shedder { Rank }
+import shedder { Period, Rank }
 
 // A caller is known by the importance of its requests, which is also the value that's queued.
 const unimportant = 0
 const important = 1
 
+const tick = 10ms
+
 // At each tick the requests arrive in a drawn order, and then up to 10 are taken.
 data Plan {
-  tick: Duration = 10ms,
   ticks_per_interval: Int,
   important_per_tick: Size,
   unimportant_per_tick: Size,
+  max_age: Period = Downstreams.new().max_age,
 }
 
 type Run {
   plan: Plan,
   rng: random.Rng,
   queue: RequestQueue<Int> = RequestQueue.new(limit: 1000, longest_wait: 1s),
-  heard: List<Downstreams> = [Downstreams.new(), Downstreams.new()],
+  heard: List<Downstreams>,
   now: MonotonicTime,
   started: Int = 0,
   important_turned_away: Int = 0,
@@ -60,7 +62,7 @@ fn Run.interval(edit self) {
       @respond(caller)
     }
 
-    @now += @plan.tick
+    @now += tick
   }
 
   @turn_away(@queue.end_interval(@now).1)
@@ -71,7 +73,8 @@ data Outcome { important_turned_away: Int, busy: Int }
 
 // Runs `intervals` to settle, and then measures as many again.
 fn Plan.measure(self, intervals: Int, seed: u64) -> Outcome {
-  var run = Run { plan: self, rng: random.new(seed), now: Clock.monotonic() }
+  heard = List.filled_by(2, _ => Downstreams.new(@max_age))
+  var run = Run { plan: self, rng: random.new(seed), heard, now: Clock.monotonic() }
   for _ in 0..intervals { run.interval() }
   run.started = 0
   run.important_turned_away = 0
@@ -106,4 +109,16 @@ test "whatever their rates and the interval, early refusal costs important users
 
   outcome = plan.measure(intervals: 6000 / plan.ticks_per_interval, seed)
   expect outcome.important_turned_away == 0 and outcome.busy >= 90
+}
+
+// README.md gives this as the limit of the rule.
+test "a report that lasts for 40 intervals still lets its caller flood the service" {
+  plan = Plan {
+    ticks_per_interval: 25,
+    important_per_tick: 8,
+    unimportant_per_tick: 52,
+    max_age: 10s,
+  }
+
+  expect 8 <= plan.measure(intervals: 1200, seed: 1).important_turned_away <= 9
 }

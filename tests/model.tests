@@ -147,7 +147,7 @@ fn Model.let_back_in(edit self, admitted: Int) {
     if @is_held(next) { break }
     arrived = @arrivals.count(place => place == next)
     last_size = @last_admitted.count(place => place == next)
-    expected += if @is_near(next) { arrived } else { max(arrived, last_size) }
+    expected += max(arrived, if @is_near(next) { @cut_to_size(last_size) } else { last_size })
     if turn > 0 and expected > room { break }
     _ = line.pop()
   }
@@ -168,6 +168,15 @@ fn Model.is_near(self, place: Place) -> Bool {
   (importance, group) = @lowest_admitted
   if group == 0 { return place == (importance - 1, 255) }
   place.0 == importance and 256 - place.1 <= 2 * (256 - group) + 1
+}
+
+// What a near group's last size counts for, given how its importance is doing now.
+fn Model.cut_to_size(self, last_size: Int) -> Int {
+  (importance, group) = @lowest_admitted
+  if group == 0 { return 0 }
+  sent = @arrivals.filter(place => place.0 == importance)
+  if sent.is_empty() { return last_size }
+  min(last_size, sent.count(place => place.1 >= group) / (256 - group))
 }
 
 type Weather = overloaded | borderline | calm | stalled | silent

@@ -109,11 +109,18 @@ test "steady traffic gets back in, though its refused requests keep arriving" {
 }
 
 test "a rush that's over costs each importance at most the nine intervals of doubling" {
-  (count, rush, expected) = each((1, 50_000, 9), (3, 1700, 13), (3, 50_000, 23), (16, 5000, 62))
+  (count, rush, expected) = each((1, 50_000, 9), (3, 1700, 13), (3, 50_000, 23), (16, 5000, 63))
   used = importances(count)
   ranks = List.filled_by(700, n => Rank.ordinary(used[n % count], u8(n * 37 % 256)))
   gate = after_total_overload(used, capacity: 1000, rush)
   intervals = intervals_to_recover(gate, cutoff => ranks.filter(rank => cutoff.admits(rank)))
   expect intervals <= 9 * count
   expect intervals == expected
+}
+
+// Each interval has room for half of the capacity, and expects what the groups sent in the rush.
+test "an importance that has gone silent comes back only as fast as its rush would fit" {
+  (rush, expected) = each((1700, 9), (5000, 14), (50_000, 129))
+  gate = after_total_overload([255], capacity: 1000, rush)
+  expect intervals_to_recover(gate, _ => []) == expected
 }
