@@ -1,0 +1,77 @@
+// Overflows a short queue, to see that it tells bursts that it has time for from an overload.
+
+import random
+import request_queue { RequestQueue }
+import shedder { Rank, Settings }
+
+const tick = 10ms
+const ticks_per_second = 100
+
+// At each tick the requests arrive, and then up to 10 are taken. An interval ends each second.
+data Plan {
+  limit: Int,
+  settings: Settings = Settings {},
+
+  // Each burst is from one drawn group.
+  burst: Size = 0,
+  ticks_per_burst: Int = 10,
+
+  // The requests in each tick from groups that are drawn one by one, and more for the first 10s.
+  steady: Size = 0,
+  rush: Size = 0,
+
+  // Whether the workers look at the queue's size first, and so never take from an empty one.
+  checks_size: Bool = false,
+}
+
+data Counts { arrived: Int = 0, admitted: Int = 0, started: Int = 0, dropped: Int = 0 }
+
+fn draw_rank(edit rng: random.Rng) -> Rank { :ordinary(0, u8(rng.below(256))) }
+
+// Runs for `seconds` to settle, and then counts for as many again.
+fn Plan.measure(self, seconds: Int, seed: u64 = 1) -> Counts {
+  var queue = RequestQueue<()>.new(@limit, longest_wait: 1s, settings: @settings)
+  var rng = random.new(seed), now = Clock.monotonic(), counts = Counts {}
+  for second in 0..2 * seconds {
+    for at in second * ticks_per_second..(second + 1) * ticks_per_second {
+      if at % @ticks_per_burst == 0 {
+        rank = draw_rank(edit rng)
+        for _ in 0..@burst { _ = queue.offer((), rank, now) }
+      }
+
+      for _ in 0..@steady + if second < 10 { @rush } else { 0 } {
+        _ = queue.offer((), draw_rank(edit rng), now)
+      }
+
+      for _ in 0..if @checks_size { min(queue.size(), 10) } else { 10 } { _ = queue.take(now) }
+      now += tick
+    }
+
+    (traffic, _) = queue.end_interval(now)
+    if second >= seconds {
+      counts.arrived += traffic.arrived
+      counts.admitted += traffic.admitted
+      counts.started += traffic.started
+      counts.dropped += traffic.dropped
+    }
+  }
+
+  counts
+}
+
+test "bursts that are a little larger than the queue lose only what doesn't fit" {
+  plan = Plan { limit: 25, burst: 30, rush: each(0, 20), checks_size: each(false, true) }
+  counts = plan.measure(seconds: 300)
+  expect counts.started * 6 == counts.arrived * 5
+}
+
+test "bursts that just fit the queue lose nothing" {
+  counts = Plan { limit: 30, burst: 30 }.measure(seconds: 300)
+  expect counts.started == counts.arrived
+}
+
+test "a short queue still sheds a real overload, and stays busy" {
+  counts = Plan { limit: 15, steady: 20 }.measure(seconds: 60, seed: each(1, 2, 3))
+  expect counts.started * 100 >= 60 * 1000 * 90
+  expect counts.dropped * 100 <= counts.admitted * 5
+}
