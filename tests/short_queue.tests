@@ -75,3 +75,37 @@ test "a short queue still sheds a real overload, and stays busy" {
   expect counts.started * 100 >= 60 * 1000 * 90
   expect counts.dropped * 100 <= counts.admitted * 5
 }
+
+// The workers clear what's left of each burst in under a third of the time until the next.
+test "however much of each burst is dropped, a queue that's mostly idle refuses nobody" (
+  seed: u64,
+) {
+  var rng = random.new(seed)
+  limit = rng.between(3, 60)
+  steady = rng.below(4)
+  plan = Plan {
+    limit,
+    burst: rng.between(1, 3 * limit),
+    ticks_per_burst: rng.between(3 * max(limit.ceil_div(10 - steady), 2), 50),
+    steady,
+    rush: if rng.chance(0.5) { 20 } else { 0 },
+    checks_size: rng.chance(0.5),
+  }
+
+  counts = plan.measure(seconds: 100, seed)
+  expect counts.admitted == counts.arrived
+}
+
+// With a limit of 10, the workers empty the queue at each tick, and yet are never free.
+test "any queue that keeps its workers busy sheds a real overload" (seed: u64) {
+  var rng = random.new(seed)
+  plan = Plan {
+    limit: if rng.chance(0.3) { 10 } else { rng.between(11, 200) },
+    steady: rng.between(15, 40),
+    checks_size: rng.chance(0.5),
+  }
+
+  counts = plan.measure(seconds: 30, seed)
+  expect counts.admitted * 100 <= 30 * 1000 * 110
+  expect counts.started * 100 >= 30 * 1000 * 65
+}
