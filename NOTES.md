@@ -25,6 +25,7 @@
 - A hold is on a rank and not on a user, so it lasts across a reshuffle.
 - Exempt requests count as load, so enough of them push out everything else.
 - A mean delay above the target isn't enough to make an interval overloaded, since a burst can excuse it. So the interval in which the last of a backlog is worked off is usually calm.
+- Drops over the tolerance aren't enough to make a queue's interval lossy, since time to spare excuses them. Its first interval is timed from the first call that passes it a time.
 - An overload lasts until the next calm interval, and a stall neither starts nor ends one. So an overload that follows a calm interval and then a stall has its own known capacity.
 - A lossy interval that counts as stalled doesn't start an overload either, so the few that started in it aren't taken as the known capacity.
 - A drop counts in the interval in which it's found, whenever its request arrived. Those that ending an interval finds late count in the one that's ending.

@@ -92,6 +92,7 @@ fn main() {
 - **Report every request that starts,** not a sample. The number of reports is taken as the service's capacity.
 - **Keep a limit on your queue.** The cutoff moves only between intervals, and stays put while no work starts at all.
 - **Call `report_drop` for each admitted request that you drop, and serve the queue in order.** If you report no drops, only the delay shows an overload, so the limit has to be several times `target_delay`'s worth of work. At 1,000 requests a second, a queue of 100 is then enough, but with one of 20 nothing is ever shed.
+- **Make the limit hold your largest burst,** on top of what's usually waiting. A plain shedder has no clock, so it can't tell bursts that overflow your queue from an overload, and [can shut out nearly everyone](#bursts). A `RequestQueue` can tell.
 - To share a shedder among tasks or cores, declare `locked port Gate = Shedder`.
 
 ## With either queue
@@ -107,28 +108,37 @@ fn main() {
 | `drain_time` | 2s | How soon to work off the excess delay. Keep it to two intervals or more. |
 | `max_shed_percent` | 50 | The most of the admitted requests that one interval sets out to shed. |
 | `growth_percent` | 5 | How many more a calm interval may try, when the service is near its capacity. |
-| `tolerance_percent` | 2 | An interval is *lossy* if its drops are more than this percent of its drops and starts together. It's from 0 to 100. |
+| `tolerance_percent` | 2 | An interval is *lossy* if its drops are more than this percent of its drops and starts together, unless a burst excuses them. It's from 0 to 100. |
 
 ## Drops as a sign of overload
 
 A short queue keeps the delay low however overloaded the service is, so drops count too. A refusal isn't a drop. A lossy interval is overloaded, whatever its delay, if something started in it, and an earlier interval was lossy or overloaded, with no calm one since. Any other lossy interval leaves the cutoff where it is, unless its delay shows an overload. So the drops of one short pause shed nobody.
 
 That has limits:
-- **A pause that spans two intervals can shed users,** since both can be lossy.
+- **A pause that spans two intervals can shed users,** since both can be lossy, unless one had [time to spare](#bursts).
 - **Lossy intervals that alternate with calm ones shed nobody,** unless their delay shows an overload.
-- **A very short queue leaves the service partly idle,** since it drops part of any burst, and that's taken for an overload. See the figures under [In a simulated queue](#in-a-simulated-queue).
+- **A very short queue leaves the service partly idle,** since it drops part of any burst, and that's taken for an overload unless it had time to spare. See the figures under [In a simulated queue](#in-a-simulated-queue).
 
 ## Bursts
 
-The requests of a burst wait for each other, however idle the service is, so a long delay isn't always an overload.
+The requests of a burst wait for each other, and may overflow the queue, however idle the service is. So two rules keep a burst from passing for an overload. An interval that they *excuse* loosens the cutoff like any calm one, unless it had a long delay and its queue grew, when the cutoff stays where it is.
 
-**A mean delay above the target is *excused* if the service kept up.** That means that some requests started *promptly*, which is within `target_delay`, and that there were more of those than it fell behind by, which is the number admitted less the number started. Such an interval loosens the cutoff like any calm one, unless it's lossy or its queue grew, when the cutoff stays where it is.
+**A mean delay above the target is excused if the service kept up.** That means that some requests started *promptly*, which is within `target_delay`, and that there were more of those than it fell behind by, which is the number admitted less the number started. This doesn't excuse any drops.
 
 That has limits:
-- **A burst that's still waiting when an interval ends can pass for an overload,** unless the last interval left about as much. If such bursts come every few intervals, they can keep users out for good. With room for 1,000 requests a second and 500 from users, a batch of 800 every 5s gets 60 to 80% of the users refused. After a slow spell, one of 200 that comes 100ms before the end of every second interval gets them all refused. Spread such a batch out, or set `target_delay` above the mean wait within it.
+- **A burst that's still waiting when an interval ends can pass for an overload,** unless the last interval left about as much. If such bursts come every few intervals, they can keep users out for good. Spread them out, or set `target_delay` above the mean wait within one. With room for 1,000 requests a second and 500 from users:
+  - A batch of 800 every 5s gets 60 to 80% of the users refused.
+  - After a slow spell, a plain shedder refuses them all if a batch of 200 comes 100ms before the end of every second interval. The next rule spares a `RequestQueue` from that, so long as it clears what comes in an interval within a third of one.
 - **A burst that the service gets through is never shed,** however long its requests wait.
 - **An overload that's mild, or that begins late in an interval, can be shed an interval later.**
 - **Requests that skip your own queue start promptly however long it is,** and so hide an overload of up to their own number.
+
+**A `RequestQueue` also excuses both the delay and the drops of an interval in which it had *time to spare*.** That means that something started, and that the queue was idle for over 60% of the interval. It's idle while nobody's waiting, except that after an offer overflows it, it isn't until a take finds it empty or `target_delay` has passed.
+
+That has limits too:
+- **A plain shedder can't use this rule.** Say that 30 requests from one group come every 100ms, to a service that can take 10 every 10ms. With a limit of 25, a `RequestQueue` loses just the sixth that doesn't fit, but a plain shedder refuses 90% or more for good. With a limit of 30, neither loses any.
+- **Bursts that overflow a busier queue are still shed,** until it's 60% idle. If those come every 40ms, 30% are refused.
+- **However much a mostly idle queue drops, its cutoff doesn't tighten,** so callers don't learn to refuse early. That includes an overload, if the limit is less than the workers take at once. A full queue drops by rank, but a late request goes whatever its rank, so keep the limit to what can start within `longest_wait`.
 
 ## Hot groups
 
@@ -175,8 +185,8 @@ That has limits:
 
 ## What's proved
 
-An interval is *lossy* if its drops are over `tolerance_percent` of its drops and starts together. Each interval is of one of three kinds:
-- It's *overloaded* if its mean delay is above the target, and isn't [excused](#bursts). So is a lossy one in which something started, if an earlier one was lossy or overloaded, with no calm one since.
+An interval is *lossy* if its drops are over `tolerance_percent` of its drops and starts together, and aren't [excused](#bursts). Each interval is of one of three kinds:
+- It's *overloaded* if its mean delay is above the target, and isn't excused. So is a lossy one in which something started, if an earlier one was lossy or overloaded, with no calm one since.
 - Otherwise it's *stalled* if it's lossy, if it admitted requests but none started, or if its delay is excused but it admitted more than it started and dropped.
 - Any other is *calm*.
 
@@ -198,7 +208,8 @@ The *known capacity* is the most requests that started in one interval of the la
 
 **Intervals**
 - A shedder's `end_interval` acts on, and returns, exactly the arrivals, the drops and the delays that were reported since the last one. The delays' mean is rounded down to a microsecond, and their total stops at about 36,000 years.
-- A delay is excused exactly by the rules under [Bursts](#bursts). So an interval is calm, whatever its delay, if it started as many as it admitted, one of them promptly, and dropped none.
+- Delays and drops are excused exactly by the rules under [Bursts](#bursts), given whether the queue was mostly idle. Timing that is only tested.
+- So an interval is calm, whatever its delay, if it started as many as it admitted, one of them promptly, and dropped none. One with time to spare never tightens the cutoff, and is calm unless its queue grew.
 - A stalled interval keeps the cutoff and the known capacity.
 
 **Shedding**
@@ -235,7 +246,7 @@ The *known capacity* is the most requests that started in one interval of the la
 **Where the proofs stop**
 - They're about one interval's counts. They don't say that the next interval's traffic will be like them, that the delay will fall, or that calm intervals will come.
 - **They don't say that a busy importance comes back a part at a time.** They limit each move, but a caller that's still refusing early by an old cutoff can meet several moves at once. [Refusing doomed work early](#refusing-doomed-work-early) says when that floods the service.
-- The rules on intervals, shedding, recovery and holds are proved of a `Shedder`. A `RequestQueue` has one inside, but it's only tested that the queue reports each arrival, delay and drop to it, and keeps what it has learned.
+- The rules on intervals, shedding, recovery and holds are proved of a `Shedder`. A `RequestQueue` has one inside, but it's only tested that the queue reports each arrival, delay and drop to it, and whether it was mostly idle, and keeps what it has learned.
 - They take it on trust that you report every request that starts and every drop, pass the right time and user, and record each cutoff under the right service.
 - The queue is proved with whole numbers as its requests, and never looks at a request.
 
@@ -252,6 +263,7 @@ The types' ranges, such as that a delay isn't negative, are checked wherever you
 - Sharing among cores, and the defaults of the settings.
 - Which last sizes are cut, and how far. It's those of the groups nearest the cutoff, one more than their importance has in, and they're cut to the mean arrivals of those that are in, or to 0 if none is. So an importance that has shrunk can double the groups that it has in, and a rush that's over costs a service with room to spare up to 9 intervals for each importance, unless a group is held or the importance has gone silent. Three that each sent 1.7 times its capacity are back in 13 intervals, or in 23 if each sent 50 times.
 - How long steady traffic takes to get back in, when its refused requests keep arriving. From a cutoff that refuses all of 700 requests an interval, it's 9, 24 and 264 intervals for 1, 16 and 256 importances if the known capacity is 1,000. If that's only 1, it's 84, 107 and 291.
+- That a service gets everyone back in, within the limits under [Bursts](#bursts), over drawn bursts, limits and upsets.
 - How the cutoff settles, and how well a hold spares those above a hot group, which are described below.
 
 As a check on the claims themselves, a shedder is compared with a plain model over drawn runs of a few hundred intervals, with drawn settings and hot groups.
@@ -277,4 +289,4 @@ The service starts 1,000 requests a second from a queue with no limit, unless on
 
 **With a `RequestQueue`,** and the even load at twice the capacity, the first 60 intervals are left to settle, and the figures are for the next 60.
 - With a limit of 15, no important request is turned away, and at most 5% of those admitted are dropped.
-- The service is 98% busy with a limit of 100, 92% with 15, 72% with 10 and 26% with 5. Its requests arrive in bursts, 10ms apart, and it takes up to 10 after each.
+- The service is 98% busy with a limit of 100, 92% with 15, 86% with 10 and 50% with 5. Its requests arrive in bursts, 10ms apart, and it takes up to 10 after each. So with 5 it has time to spare, and only drops.

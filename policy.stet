@@ -23,7 +23,8 @@ pub data Settings {
   // How much one calm interval may add to its admitted requests, to find out if more will fit.
   growth_percent: Percent = 5,
 
-  // An interval is lossy if its drops are more than this percent of its drops and starts together.
+  // An interval is lossy if its drops are more than this percent of its drops and starts together,
+  // unless a burst excuses them.
   tolerance_percent: Tolerance = 2,
 }
 
@@ -46,6 +47,9 @@ pub data Traffic {
 
   // Whether the mean delay was above the target, but is put down to a burst and not an overload.
   is_delay_excused: Bool = false,
+
+  // The same for drops that were over the tolerance. Only a RequestQueue can tell.
+  is_loss_excused: Bool = false,
 }
 
 // An interval is stalled if it admitted requests but started none, so that there's no delay to
@@ -53,11 +57,11 @@ pub data Traffic {
 // queue behind, since that may be the start of an overload.
 pub type Load = calm | overloaded | stalled
 
-pub fn Settings.is_lossy(self, dropped: Size, started: Size) -> Bool {
-  claim result == (100 * dropped > @tolerance_percent * (dropped + started))
+pub fn Settings.is_lossy(self, dropped: Size, started: Size, is_excused: Bool = false) -> Bool {
+  claim result == (not is_excused and 100 * dropped > @tolerance_percent * (dropped + started))
 
   // The drops are all on one side, since a product of the sum could overflow.
-  dropped * (100 - @tolerance_percent) > started * @tolerance_percent
+  not is_excused and dropped * (100 - @tolerance_percent) > started * @tolerance_percent
 }
 
 // Whether the service kept up with an interval's requests, however long some of them waited. One
@@ -69,7 +73,7 @@ internal fn has_kept_up(admitted: Size, started: Size, started_promptly: Size) -
 
 pub fn Settings.load(self, traffic: Traffic) -> Load {
   spec is_slow = traffic.delay is some(delay) and delay > @target_delay
-  spec is_lossy = @is_lossy(traffic.dropped, traffic.started)
+  spec is_lossy = @is_lossy(traffic.dropped, traffic.started, traffic.is_loss_excused)
   spec has_queue_grown = traffic.admitted > traffic.started + traffic.dropped
 
   claim never panics
@@ -86,7 +90,7 @@ pub fn Settings.load(self, traffic: Traffic) -> Load {
     return :overloaded
   }
 
-  if @is_lossy(traffic.dropped, traffic.started) {
+  if @is_lossy(traffic.dropped, traffic.started, traffic.is_loss_excused) {
     return if traffic.started > 0 and traffic.is_loss_sustained { :overloaded } else { :stalled }
   }
 

@@ -6,6 +6,7 @@ pub module
 // A server shares a queue among its requests, where a panic would end the process.
 must only panic explicitly
 
+import ./idle_timer { IdleTimer }
 import ./line { Line, Offer, Waiting }
 import ./shedder { Cutoff, Period, Rank, Settings, Shedder, Traffic }
 
@@ -23,6 +24,7 @@ pub port type RequestQueue<Request: Owned> {
   pub readonly longest_wait: Period,
   gate: Shedder,
   line: Line<Request> = Line.new(),
+  idle_timer: IdleTimer = IdleTimer.new(),
 
   // The latest time that was passed. Cores read the clock before they get the lock, so their times
   // can arrive out of order.
@@ -143,6 +145,7 @@ pub fn RequestQueue.offer(
   @line.join(Waiting { request, rank, since: @latest })
   if @line.size() > @limit and take @line.pop_lowest() is some(lowest) {
     @gate.report_drop()
+    @idle_timer.set_busy_until(@latest + @gate.settings.target_delay)
     turned_away.push(turn_away(lowest, :full))
   }
 
@@ -170,7 +173,11 @@ pub fn RequestQueue.take(edit self, now: MonotonicTime) -> (Request?, List<Turne
   claim @were_all_late(result.1, before: old @line)
 
   late = @advance_to(now)
-  oldest = @line.pop_oldest() else return (none, late)
+  oldest = @line.pop_oldest() else {
+    @idle_timer.set_busy_until(@latest)
+    return (none, late)
+  }
+
   @gate.report_delay(@latest - oldest.since)
   (take oldest.request, late)
 }
@@ -188,7 +195,7 @@ pub fn RequestQueue.end_interval(
   claim @latest == max(old @latest, now)
   claim @size() + result.1.size == (old self).size()
   claim @were_all_late(result.1, before: old @line)
-  claim if @gate.settings.is_lossy(result.0.dropped, result.0.started)
+  claim if @gate.settings.is_lossy(result.0.dropped, result.0.started, result.0.is_loss_excused)
       or @gate.settings.load(result.0) is :overloaded {
     every rank: Rank {
       (old self).cutoff().admits(rank) or not @cutoff().admits(rank)
@@ -196,6 +203,7 @@ pub fn RequestQueue.end_interval(
   }
 
   late = @advance_to(now)
+  if @idle_timer.end_interval(@latest) { @gate.report_mostly_idle() }
   (@gate.end_interval(), late)
 }
 
@@ -252,6 +260,7 @@ fn RequestQueue.advance_to(edit self, now: MonotonicTime) -> List<TurnedAway<Req
   claim @were_all_late(result, before: old @line)
   claim @line.has_none_late(@longest_wait, @latest)
 
+  @idle_timer.advance(from: @latest, to: max(@latest, now), is_empty: @line.size() == 0)
   @latest = max(@latest, now)
   var late = List<TurnedAway<Request>>()
   loop {

@@ -187,6 +187,35 @@ test "one sharp cut sheds nobody, but another in the next interval does" {
   }
 }
 
+// Overflows a queue of 1, which then stays empty from a take at `taken_at` until 1s.
+fn is_loss_excused(taken_at: Duration, finds_it_empty: Bool) -> Bool {
+  var scene = Scene.new(limit: 1)
+  scene.fill(["a"])
+  expect scene.offer("b", at(0, 0), taken_at) == "b full"
+  expect scene.take(taken_at) == "a"
+  if finds_it_empty { expect scene.take(taken_at) == "none" }
+  scene.end_interval(1s).0.is_loss_excused
+}
+
+test "drops are excused only if the queue was idle for over 60% of the interval" {
+  expect is_loss_excused(400ms - 1us, finds_it_empty: true)
+  expect not is_loss_excused(400ms, finds_it_empty: true)
+}
+
+test "until a take finds it empty, a queue isn't idle for the target delay after it overflows" {
+  expect is_loss_excused(380ms - 1us, finds_it_empty: false)
+  expect not is_loss_excused(380ms, finds_it_empty: false)
+}
+
+test "an idle queue doesn't excuse its drops if nothing started" {
+  var scene = Scene.new(limit: 1)
+  scene.fill(["a"])
+  expect scene.end_interval(2s).1 == "a late"
+  scene.fill(["b"], 10s)
+  (traffic, late) = scene.end_interval(12s)
+  expect late == "b late" and not traffic.is_loss_excused and traffic.is_loss_sustained
+}
+
 test "the earliest and latest times can be passed" {
   var queue = RequestQueue<Text>.new(limit: Int.max_value(), longest_wait: 1h)
   _ = queue.offer("a", at(0, 0), MonotonicTime.distant_past())

@@ -40,6 +40,7 @@ pub port type Shedder {
   started_promptly: Size = 0,
   total_delay: Delay = 0s,
   dropped: Size = 0,
+  is_mostly_idle: Bool = false,
   stride: Stride = 1,
 
   // An overload lasts from an overloaded interval to the next calm one. Stalls don't affect it.
@@ -76,6 +77,9 @@ pub port type Shedder {
       and @total_delay == old @total_delay
   }
   claim every pub method except [report_drop, end_interval] { @dropped == old @dropped }
+  claim every pub method except [report_mostly_idle, end_interval] {
+    @is_mostly_idle == old @is_mostly_idle
+  }
   claim every pub method except [end_interval] {
     @stride == old @stride
       and @is_in_overload == old @is_in_overload
@@ -88,7 +92,11 @@ pub port type Shedder {
 
 // Whether nothing has been counted in this interval yet.
 spec fn Shedder.is_interval_empty(self) -> Bool {
-  @arrivals.total == 0 and @started == 0 and @total_delay == 0s and @dropped == 0
+  @arrivals.total == 0
+    and @started == 0
+    and @total_delay == 0s
+    and @dropped == 0
+    and not @is_mostly_idle
 }
 
 pub fn Shedder.new(settings: Settings = Settings {}) -> Shedder {
@@ -151,15 +159,26 @@ pub fn Shedder.report_drop(edit self) {
   @dropped += 1
 }
 
+// Reports that the queue was mostly idle in this interval. It takes a clock to know that, so only a
+// RequestQueue does.
+internal fn Shedder.report_mostly_idle(edit self) {
+  claim @is_mostly_idle
+
+  @is_mostly_idle = true
+}
+
 // Moves the cutoff and starts a new interval. Returns what happened in the one that ended.
 pub fn Shedder.end_interval(edit self) -> Traffic {
   spec before = old @current
   spec arrivals = old @arrivals
   spec its_room = (old @settings).room_to_grow(result, old @known_capacity)
   spec its_floor = (old @holds).floor(arrivals, its_room)
-  spec is_lossy = (old @settings).is_lossy(old @dropped, old @started)
+  spec had_time_to_spare = old @is_mostly_idle and old @started > 0
+  spec is_over_tolerance = (old @settings).is_lossy(old @dropped, old @started)
+  spec is_lossy = is_over_tolerance and not had_time_to_spare
   spec is_slow = result.delay is some(mean) and mean > (old @settings).target_delay
   spec has_kept_up = old @started_promptly > max(result.admitted - result.started, 0)
+  spec has_queue_grown = result.admitted > result.started + result.dropped
 
   claim terminates
   claim never panics
@@ -167,7 +186,8 @@ pub fn Shedder.end_interval(edit self) -> Traffic {
   claim result.admitted == arrivals.total - arrivals.refusals(before)
   claim result.started == old @started and result.dropped == old @dropped
   claim result.is_loss_sustained == (is_lossy and old @is_strained)
-  claim result.is_delay_excused == (is_slow and has_kept_up)
+  claim result.is_delay_excused == (is_slow and (has_kept_up or had_time_to_spare))
+  claim result.is_loss_excused == (is_over_tolerance and had_time_to_spare)
 
   // The delay is the mean of those reported, rounded down to a microsecond.
   claim (result.delay is none) == (result.started == 0)
@@ -180,7 +200,7 @@ pub fn Shedder.end_interval(edit self) -> Traffic {
 
   // Overload never lets in a request that was being refused. Nor does any long delay while the
   // queue is growing.
-  claim if is_slow and (not has_kept_up or result.admitted > result.started + result.dropped) {
+  claim if is_slow and (not (has_kept_up or had_time_to_spare) or has_queue_grown) {
     every rank: Rank { before.admits(rank) or not @cutoff().admits(rank) }
   }
 
@@ -192,6 +212,11 @@ pub fn Shedder.end_interval(edit self) -> Traffic {
   // A service that got through all that it admitted, and had no standing queue, never sheds more.
   claim if result.started >= result.admitted and result.dropped == 0 and old @started_promptly > 0 {
     @settings.load(result) is :calm
+  }
+
+  // Nor does one with time to spare, whatever it dropped.
+  claim if had_time_to_spare {
+    @settings.load(result) is :calm or (has_queue_grown and @cutoff() == before)
   }
 
   // It sheds the needed amount, or else all that it can, and no nearer cutoff would have.
@@ -302,7 +327,9 @@ pub fn Shedder.end_interval(edit self) -> Traffic {
       @is_in_overload = false
       @is_strained = false
     }
-    :stalled => if @settings.is_lossy(@dropped, @started) { @is_strained = true }
+    :stalled => if @settings.is_lossy(@dropped, @started, traffic.is_loss_excused) {
+      @is_strained = true
+    }
   }
 
   @arrivals.roll_over(cutoff_in_force)
@@ -310,6 +337,7 @@ pub fn Shedder.end_interval(edit self) -> Traffic {
   @started_promptly = 0
   @total_delay = 0s
   @dropped = 0
+  @is_mostly_idle = false
   traffic
 }
 
@@ -317,14 +345,20 @@ fn Shedder.traffic(self) -> Traffic {
   admitted = @arrivals.total - @arrivals.refused_by(@current)
   delay: Delay? = if @started == 0 { none } else { @total_delay / @started }
   is_slow = delay is some(mean) and mean > @settings.target_delay
+  is_over_tolerance = @settings.is_lossy(@dropped, @started)
+  has_kept_up = policy.has_kept_up(admitted, @started, @started_promptly)
+
+  // If nothing started, the workers may be gone and not idle.
+  had_time_to_spare = @is_mostly_idle and @started > 0
   Traffic {
     arrived: @arrivals.total,
     admitted,
     started: @started,
     delay,
     dropped: @dropped,
-    is_loss_sustained: @is_strained and @settings.is_lossy(@dropped, @started),
-    is_delay_excused: is_slow and policy.has_kept_up(admitted, @started, @started_promptly),
+    is_loss_sustained: @is_strained and is_over_tolerance and not had_time_to_spare,
+    is_delay_excused: is_slow and (has_kept_up or had_time_to_spare),
+    is_loss_excused: is_over_tolerance and had_time_to_spare,
   }
 }
 

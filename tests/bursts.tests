@@ -144,6 +144,22 @@ test "a service that clears its queue in each interval lets everyone back in" (s
   expect plan.run_either(has_own_queue: rng.chance(0.5), seed)[300..].sum() == 0
 }
 
+// The batch is cleared in a third of an interval, whenever it comes.
+test "the package's queue lets everyone back in however a short batch is timed" (seed: u64) {
+  var rng = random.new(seed)
+  drawn = Plan.draw(edit rng)
+  steps = drawn.steps_per_second
+  steps_per_batch = rng.between(steps, 3 * steps)
+  plan = Plan {
+    ..drawn,
+    batch: rng.between(0, (steps - steps / drawn.steps_per_user) / 3),
+    batch_at_step: rng.below(steps_per_batch),
+    steps_per_batch,
+  }
+
+  expect plan.run(PackageQueue {}, seed)[300..].sum() == 0
+}
+
 // README.md gives these as the limits of the rules.
 test "a burst that outlasts its interval can keep users out for good" {
   plan = Plan { batch: 800, steps_per_batch: 5000 }

@@ -324,18 +324,20 @@ test "with a queue of 15 at twice the capacity, few are dropped and none that ar
 
 // README.md gives these figures.
 test "a very short queue leaves the service partly idle" {
-  (limit, expected_percent) = each((5, 26), (10, 72), (15, 92), (100, 98))
+  (limit, expected_percent) = each((5, 50), (10, 86), (15, 92), (100, 98))
   var queued = QueuedService.new(limit, callers_refuse_early: each(false, true))
   _ = queued.run(60, rate: 2000)
   busy_percent = 100 * queued.run(60, rate: 2000).sum(traffic => traffic.started) / (60 * capacity)
   expect busy_percent == expected_percent
 }
 
-test "a pause sheds nobody if it's within one interval, but does if it spans two" {
-  (start, does_shed) = each((2.2s, false), (2.85s, true))
+test "a pause sheds nobody unless it spans two intervals, with no time to spare in either" {
+  (rate, start, does_shed) =
+    each((700, 2.2s, false), (700, 2.85s, false), (900, 2.2s, false), (900, 2.85s, true))
+
   var queued = QueuedService.new(15, callers_refuse_early: false)
   queued.pause = (start, start + 300ms)
-  intervals = queued.run(8, rate: 700)
+  intervals = queued.run(8, rate)
   expect intervals.sum(traffic => traffic.dropped) > 150
   expect intervals.any(traffic => traffic.admitted < traffic.arrived) == does_shed
 }

@@ -2,7 +2,7 @@
 
 import random
 import request_queue { RequestQueue }
-import shedder { Rank, Settings }
+import shedder { Rank, Shedder }
 
 const tick = 10ms
 const ticks_per_second = 100
@@ -10,7 +10,6 @@ const ticks_per_second = 100
 // At each tick the requests arrive, and then up to 10 are taken. An interval ends each second.
 data Plan {
   limit: Int,
-  settings: Settings = Settings {},
 
   // Each burst is from one drawn group.
   burst: Size = 0,
@@ -30,7 +29,7 @@ fn draw_rank(edit rng: random.Rng) -> Rank { :ordinary(0, u8(rng.below(256))) }
 
 // Runs for `seconds` to settle, and then counts for as many again.
 fn Plan.measure(self, seconds: Int, seed: u64 = 1) -> Counts {
-  var queue = RequestQueue<()>.new(@limit, longest_wait: 1s, settings: @settings)
+  var queue = RequestQueue<()>.new(@limit, longest_wait: 1s)
   var rng = random.new(seed), now = Clock.monotonic(), counts = Counts {}
   for second in 0..2 * seconds {
     for at in second * ticks_per_second..(second + 1) * ticks_per_second {
@@ -108,4 +107,29 @@ test "any queue that keeps its workers busy sheds a real overload" (seed: u64) {
   counts = plan.measure(seconds: 30, seed)
   expect counts.admitted * 100 <= 30 * 1000 * 110
   expect counts.started * 100 >= 30 * 1000 * 65
+}
+
+// README.md gives these as the limits of the rule.
+test "bursts that leave too little time to spare are shed until they leave enough" {
+  counts = Plan { limit: 25, burst: 30, ticks_per_burst: 4 }.measure(seconds: 300)
+  expect 100 * counts.admitted / counts.arrived == 70
+}
+
+test "a plain shedder takes such bursts for an overload, unless its queue holds them" {
+  (limit, low, high) = each((25, 5, 10), (30, 100, 100))
+  var gate = Shedder.new(), rng = random.new(1), started = 0
+  for second in 0..600 {
+    for _ in 0..10 {
+      rank = draw_rank(edit rng)
+      for place in 0..30 {
+        if not gate.admit(rank) { continue }
+        if place < limit { gate.report_delay(tick * (place / 10)) } else { gate.report_drop() }
+      }
+    }
+
+    traffic = gate.end_interval()
+    if second >= 300 { started += traffic.started }
+  }
+
+  expect low <= 100 * started / (300 * 300) <= high
 }

@@ -1,9 +1,10 @@
 // Compares a queue with a plain list that's searched from end to end, over long drawn runs of
-// calls. The list reports to a plain shedder, which model.tests checks.
+// calls. The list reports to a plain shedder, which tests/model.tests checks. This file is beside
+// the package's own since one of those reports is internal.
 
 import random
-import request_queue { Reason, RequestQueue, TurnedAway }
-import shedder { Rank, Settings, Shedder }
+import ./request_queue { Reason, RequestQueue, TurnedAway }
+import ./shedder { Rank, Settings, Shedder, Traffic }
 
 // A rank as (importance, group), which tuples put in the right order.
 type Place = (Int, Int)
@@ -29,10 +30,22 @@ type Model {
   gate: Shedder,
   jobs: List<Job> = [],
   now: Int = Int.min_value(),
+
+  // When an offer last overflowed the queue, unless a take has found it empty since.
+  overflowed_at: Int? = none,
+
+  // For each microsecond of this interval, whether the queue was idle.
+  idleness: List<Bool> = [],
 }
 
 fn Model.drop_late(edit self, now: Int) -> List<TurnedAway<Int>> {
-  if now > @now { @now = now }
+  if @now == Int.min_value() { @now = now }
+  while @now < now {
+    is_busy = @overflowed_at is some(at) and (@now - at) * 1us < @gate.settings.target_delay
+    @idleness.push(@jobs.is_empty() and not is_busy)
+    @now += 1
+  }
+
   late = @jobs.filter(job => job.place != exempt and @now - job.offered_at > @longest_wait)
   @jobs.retain(job => not late.has(job))
   for _ in late { @gate.report_drop() }
@@ -51,15 +64,27 @@ fn Model.offer(edit self, id: Int, place: Place, now: Int) -> List<TurnedAway<In
 
   if @jobs.size <= @limit or @jobs[lowest].place == exempt { return late }
   @gate.report_drop()
+  @overflowed_at = @now
   late + [@jobs.remove(lowest).turned_away(:full)]
 }
 
 fn Model.take(edit self, now: Int) -> (Int?, List<TurnedAway<Int>>) {
   late = @drop_late(now)
-  if @jobs.is_empty() { return (none, late) }
+  if @jobs.is_empty() {
+    @overflowed_at = none
+    return (none, late)
+  }
+
   job = @jobs.remove(0)
   @gate.report_delay((@now - job.offered_at) * 1us)
   (job.id, late)
+}
+
+fn Model.end_interval(edit self, now: Int) -> (Traffic, List<TurnedAway<Int>>) {
+  late = @drop_late(now)
+  if 5 * @idleness.count(is_idle => is_idle) > 3 * @idleness.size { @gate.report_mostly_idle() }
+  @idleness.clear()
+  (@gate.end_interval(), late)
 }
 
 // Drops from the back, but passes over a job that's exempt, or that ranks above one that would have
@@ -101,8 +126,7 @@ test "a queue agrees with a plain list through 1,000 calls" (seed: u64) {
     micros += if rng.chance(0.02) { rng.below(50) } else { pick(edit rng, [-2, 0, 0, 0, 1, 1, 2]) }
     now = Clock.monotonic() + micros * 1us
     if rng.chance(0.03) {
-      late = model.drop_late(micros)
-      expect queue.end_interval(now) == (model.gate.end_interval(), late)
+      expect queue.end_interval(now) == model.end_interval(micros)
     } else if rng.chance(set_limit_chance) {
       new_limit = pick(edit rng, limits)
       expect queue.set_limit(new_limit, now) == model.set_limit(new_limit, micros)
