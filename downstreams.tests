@@ -21,6 +21,28 @@ test "a new report replaces a stricter one" {
   expect downstreams.cutoff_of("stock", now) == mild
 }
 
+test "a report with an earlier time is ignored, and one with the same time isn't" {
+  start = Clock.monotonic()
+  var downstreams = Downstreams.new(max_age: 3s)
+  downstreams.record("stock", Cutoff.at(:ordinary(1, 2)), start + 2s)
+  downstreams.record("stock", Cutoff.open(), start + 1.9s)
+  expect downstreams.cutoff_of("stock", start + 2s) == Cutoff.at(:ordinary(1, 2))
+  downstreams.record("payments", Cutoff.at(:ordinary(0, 7)), start + 1s)
+  expect downstreams.cutoff_of("payments", start + 2s) == Cutoff.at(:ordinary(0, 7))
+  downstreams.record("stock", Cutoff.at(:ordinary(0, 9)), start + 2s)
+  expect downstreams.cutoff_of("stock", start + 2s) == Cutoff.at(:ordinary(0, 9))
+}
+
+test "an earlier report of the same cutoff doesn't make it expire sooner" {
+  start = Clock.monotonic()
+  cutoff = Cutoff.at(:ordinary(1, 2))
+  var downstreams = Downstreams.new(max_age: 3s)
+  downstreams.record("stock", cutoff, start + 5s)
+  downstreams.record("stock", cutoff, start + 1s)
+  expect downstreams.cutoff_of("stock", start + each(5s, 7.999s)) == cutoff
+  expect downstreams.cutoff_of("stock", start + 8s) == Cutoff.open()
+}
+
 test "a service that refused everyone is tried again when its report expires" {
   now = Clock.monotonic()
   var downstreams = Downstreams.new(max_age: 5s)
@@ -61,5 +83,17 @@ test "cores can record and read at the same time" {
 
     combined = Heard.cutoff_for(["service 1", "service 2", "service 3"], now)
     expect combined == Cutoff.at(:ordinary(3, 0))
+  })
+}
+
+test "cores that record one service at once leave its newest report" {
+  start = Clock.monotonic()
+  simulate(only: [], () => with Heard = Downstreams.new() {
+    _ = cores.map([1, 2, 3], number => {
+      Heard.record("stock", Cutoff.at(:ordinary(u8(number), 0)), start + 1ms * number)
+      number
+    })
+
+    expect Heard.cutoff_of("stock", start + 3ms) == Cutoff.at(:ordinary(3, 0))
   })
 }
