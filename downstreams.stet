@@ -19,6 +19,13 @@ pub port type Downstreams { pub readonly max_age: Period, reports: Map<Text, Rep
     every service, report in @reports { (old @reports).get(service) == report }
   }
 
+  // A service's older report never replaces its newer one.
+  claim every pub method {
+    every service, report in @reports {
+      if (old @reports).get(service) is some(before) { report.heard_at >= before.heard_at }
+    }
+  }
+
 pub fn Downstreams.new(max_age: Period = 3s) -> Downstreams {
   claim never panics
   claim result.max_age == max_age and result.reports.is_empty()
