@@ -17,6 +17,7 @@
 14. If all those that aren't late fit the new limit, none of them is dropped.
 15. Setting the limit doesn't move the cutoff.
 16. A service that keeps clearing its queue, with time to spare, doesn't refuse my requests for good, within the limits that README.md gives.
+17. A service's older report never replaces its newer one.
 
 ## Other rules
 - Everyone is reshuffled at once, at each multiple of the period since 1970. A task that spans a reshuffle keeps its place only if it keeps its rank.
@@ -33,3 +34,4 @@
 - A refused group's last size is kept however long it's refused, and across a reshuffle. An importance that grew while its callers refused it early can flood the service once, before its new size is known.
 - Recovery doesn't take the groups next to the cutoff to be empty just because they sent nothing. It goes by their last sizes, unless their importance is sending, and its admitted groups are smaller.
 - An importance that has arrived once counts toward the recovery for the shedder's whole life. Those that never have don't slow it, so their numbering may have gaps.
+- A report with a time that's far ahead keeps out that service's other reports until the clock gets there.

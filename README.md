@@ -174,7 +174,7 @@ fn main() {
 }
 ```
 
-Make this check before your own `admit`, so that doomed work isn't counted as your load. A report expires after `max_age` (3s by default), so a service that refused everyone gets tried again. To combine cutoffs yourself, use `a.stricter(b)` for work that needs both services, and `a.looser(b)` for work that can use either.
+Make this check before your own `admit`, so that doomed work isn't counted as your load. A report expires after `max_age` (3s by default), so a service that refused everyone gets tried again. One whose time is earlier than that of the service's kept report is ignored, so you can record responses out of order. To combine cutoffs yourself, use `a.stricter(b)` for work that needs both services, and `a.looser(b)` for work that can use either.
 
 Groups whose callers refuse early look empty, so the service expects each refused group to be as large as when it was last admitted. **That size is taken to be out of date only as far as the admitted groups of its importance have shrunk, and silence doesn't show that they have,** since a caller that sends nothing hasn't heard the new cutoff. [What's proved](#whats-proved) has the exact rule, under Recovery.
 
@@ -237,7 +237,8 @@ The *known capacity* is the most requests that started in one interval of the la
 
 **Refusing early**
 - A cutoff from `cutoff_for` or `stricter` refuses a request exactly when one of its services' cutoffs does. One from `looser` refuses it exactly when both do.
-- A service's cutoff is the last one that was recorded for it, until that's `max_age` old. Otherwise it's open. `forget_expired` frees all the expired reports, and changes no answer from then on.
+- A service's older report never replaces its newer one. Any other report does, even with the same time.
+- A service's cutoff is that of its kept report, until that's `max_age` old. Otherwise it's open. `forget_expired` frees all the expired reports, and changes no answer from then on.
 
 **Panics**
 - Apart from the queue, nothing panics on arguments that fit their types, short of 2^56 requests in one interval.

@@ -33,17 +33,28 @@ pub fn Downstreams.new(max_age: Period = 3s) -> Downstreams {
   Downstreams { max_age }
 }
 
-// Records the cutoff that came with a service's response, in place of its last one.
+// Records the cutoff that came with a service's response, in place of its last one. It's ignored if
+// that one's time is later, since responses can be recorded out of order.
 pub fn Downstreams.record(edit self, service: Str, cutoff: Cutoff, now: MonotonicTime) {
+  spec is_older = (old @reports).get(service) is some(kept) and now < kept.heard_at
+
   claim never panics
   claim every later: MonotonicTime {
-    @cutoff_of(service, later) == if later - now < @max_age { cutoff } else { Cutoff.open() }
+    @cutoff_of(service, later)
+      == if is_older {
+        (old self).cutoff_of(service, later)
+      } else if later - now < @max_age {
+        cutoff
+      } else {
+        Cutoff.open()
+      }
   }
 
   claim every other: Text {
     other == service or @reports.get(other) == (old @reports).get(other)
   }
 
+  if @reports.get(service) is some(last) and now < last.heard_at { return }
   @reports[service] = Report { cutoff, heard_at: now }
 }
 
