@@ -42,6 +42,7 @@ fn main() {
 }
 ```
 
+- **One queue's requests should cost about the same. Give far costlier work its own queue and workers.** The package counts requests, and isn't told what they cost. If a few unimportant ones tie up the workers, it sheds as many as if they were all alike, and so reaches the important ones. Say that ten workers get 500 important requests a second that take 10ms each, and 15 unimportant ones that take 1s each. From a tenth to a third of the important ones are turned away, though they need only half of the workers. With six workers of their own, under 1% are.
 - **Pass `Clock.monotonic()` with each call.** A time that's earlier than the latest one passed counts as that latest one.
 - Each of the three calls first drops, as *late*, every request that has waited more than `longest_wait`. Those come first in what it hands back, oldest first.
 - `offer` hands back a request that's below the cutoff as *refused*. Any other joins the back. If that puts the queue over its `limit`, its lowest-ranked request is dropped as *full*, which may be the newcomer. Among equal ranks, the newest goes.
@@ -90,6 +91,7 @@ fn main() {
 ```
 
 - **Report every request that starts,** not a sample. The number of reports is taken as the service's capacity.
+- **Its requests should cost about the same,** as [a `RequestQueue`'s](#the-queue) should, or costly ones get important ones turned away. Give far costlier work its own queue, shedder and workers.
 - **Keep a limit on your queue.** The cutoff moves only between intervals, and stays put while no work starts at all.
 - **Call `report_drop` for each admitted request that you drop, and serve the queue in order.** If you report no drops, only the delay shows an overload, so the limit has to be several times `target_delay`'s worth of work. At 1,000 requests a second, a queue of 100 is then enough, but with one of 20 nothing is ever shed.
 - **Make the limit hold your largest burst,** on top of what's usually waiting. A plain shedder has no clock, so it can't tell bursts that overflow your queue from an overload, and [can shut out nearly everyone](#bursts). A `RequestQueue` can tell.
