@@ -323,6 +323,7 @@ internal fn Histogram.loosen(
     invariant groups_opened == @groups_refused(cutoff) - @groups_refused(Cutoff { position })
     invariant room - room_left == @newcomers(cutoff, Cutoff { position })
     invariant groups_opened <= stride and (groups_opened <= 1 or room_left >= 0)
+    invariant groups_opened > 0 or room_left == room
 
     next = position - 1
     if @is_in_use[next / group_count] {
