@@ -133,6 +133,7 @@ That has limits:
   - After a slow spell, a plain shedder refuses them all if a batch of 200 comes 100ms before the end of every second interval. The next rule spares a `RequestQueue` from that, so long as it clears what comes in an interval within a third of one.
 - **A burst that the service gets through is never shed,** however long its requests wait.
 - **An overload that's mild, or that begins late in an interval, can be shed an interval later.**
+- **Drops that you don't report look like a growing queue,** so bursts that keep overflowing your own can stop the cutoff from loosening.
 - **Requests that skip your own queue start promptly however long it is,** and so hide an overload of up to their own number.
 
 **A `RequestQueue` also excuses both the delay and the drops of an interval in which it had *time to spare*.** That means that something started, and that the queue was idle for over 60% of the interval. It's idle while nobody's waiting, except that after an offer overflows it, it isn't until a take finds it empty or `target_delay` has passed.

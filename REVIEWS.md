@@ -1,5 +1,7 @@
 # Reviews
 
+Each review describes the package at the commit that it names. Both bugs below have since been mended, and README.md gives today's rules and their limits.
+
 ## 2027-01-06, at cb50b02
 
 ### What was tried
