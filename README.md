@@ -123,7 +123,7 @@ That has limits:
 
 ## Bursts
 
-The requests of a burst wait for each other, and may overflow the queue, however idle the service is. So two rules keep a burst from passing for an overload. An interval that they *excuse* loosens the cutoff like any calm one, unless it had a long delay and its queue grew, when the cutoff stays where it is.
+The requests of a burst wait for each other, and may overflow the queue, however idle the service is. So two rules keep a burst from passing for an overload. They *excuse* a long delay or drops, so that the interval can loosen the cutoff like any calm one. But if it had a long delay and its queue grew, the cutoff stays where it is.
 
 **A mean delay above the target is excused if the service kept up.** That means that some requests started *promptly*, which is within `target_delay`, and that there were more of those than it fell behind by, which is the number admitted less the number started. This doesn't excuse any drops.
 
@@ -131,7 +131,7 @@ That has limits:
 - **A burst that's still waiting when an interval ends can pass for an overload,** unless the last interval left about as much. If such bursts come every few intervals, they can keep users out for good. Spread them out, or set `target_delay` above the mean wait within one. With room for 1,000 requests a second and 500 from users:
   - A batch of 800 every 5s gets 60 to 80% of the users refused.
   - After a slow spell, a plain shedder refuses them all if a batch of 200 comes 100ms before the end of every second interval. The next rule spares a `RequestQueue` from that, so long as it clears what comes in an interval within a third of one.
-- **A burst that the service gets through is never shed,** however long its requests wait.
+- **A burst that the service gets through within its interval isn't shed,** however long its requests wait, so long as one starts promptly. If even an idle service takes longer than `target_delay` to pick a request up, raise that setting.
 - **An overload that's mild, or that begins late in an interval, can be shed an interval later.**
 - **Drops that you don't report look like a growing queue,** so bursts that keep overflowing your own can stop the cutoff from loosening.
 - **Requests that skip your own queue start promptly however long it is,** and so hide an overload of up to their own number.
@@ -179,7 +179,7 @@ fn main() {
 
 Make this check before your own `admit`, so that doomed work isn't counted as your load. A report expires after `max_age` (3s by default), so a service that refused everyone gets tried again. One whose time is earlier than that of the service's kept report is ignored, so you can record responses out of order. To combine cutoffs yourself, use `a.stricter(b)` for work that needs both services, and `a.looser(b)` for work that can use either.
 
-Groups whose callers refuse early look empty, so the service expects each refused group to be as large as when it was last admitted. **That size is taken to be out of date only as far as the admitted groups of its importance have shrunk, and silence doesn't show that they have,** since a caller that sends nothing hasn't heard the new cutoff. [What's proved](#whats-proved) has the exact rule, under Recovery.
+Groups whose callers refuse early look empty, so the service expects each refused group to be as large as when it was last admitted. **That size is taken to be out of date only as far as the admitted groups of its importance have shrunk, and silence doesn't show that they have,** since a caller that sends nothing hasn't heard the new cutoff. [What's only tested](#whats-only-tested) has the exact rule.
 
 That has limits:
 - **Keep `max_age` to a dozen of the service's intervals or fewer.** Each calm interval lets in a little more, and a silent caller sends all of that at once when its report expires. With 40 intervals, 800 important requests a second and 5,200 others, a service that can take 1,000 is flooded again and again, and turns away about 9% of the important ones.
