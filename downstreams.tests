@@ -43,6 +43,17 @@ test "an earlier report of the same cutoff doesn't make it expire sooner" {
   expect downstreams.cutoff_of("stock", start + 8s) == Cutoff.open()
 }
 
+test "a report from far ahead keeps out the others until the clock gets there" {
+  start = Clock.monotonic()
+  var downstreams = Downstreams.new(max_age: 3s)
+  downstreams.record("stock", Cutoff.at(:ordinary(1, 2)), start + 1h)
+  downstreams.record("stock", Cutoff.at(:ordinary(0, 7)), start + 1s)
+  downstreams.forget_expired(start + 10s)
+  expect downstreams.cutoff_of("stock", start + 10s) == Cutoff.at(:ordinary(1, 2))
+  downstreams.record("stock", Cutoff.at(:ordinary(0, 7)), start + 1h)
+  expect downstreams.cutoff_of("stock", start + 1h) == Cutoff.at(:ordinary(0, 7))
+}
+
 test "a service that refused everyone is tried again when its report expires" {
   now = Clock.monotonic()
   var downstreams = Downstreams.new(max_age: 5s)

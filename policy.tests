@@ -22,6 +22,18 @@ test "only drops above the tolerance make an interval lossy" {
   expect not Settings { tolerance_percent: 100 }.is_lossy(dropped: 1 << 56, started: 0)
 }
 
+test "drops that are excused don't make an interval lossy" {
+  expect defaults.is_lossy(dropped: 3, started: 97)
+  expect not defaults.is_lossy(dropped: 3, started: 97, is_excused: true)
+}
+
+test "traffic that says its loss is sustained is overloaded only if it's lossy" {
+  traffic = Traffic { ..traffic_of(100, 97, 5ms), is_loss_sustained: true }
+  expect defaults.load(traffic) == :calm
+  expect defaults.load(Traffic { ..traffic, dropped: 3 }) == :overloaded
+  expect defaults.load(Traffic { ..traffic, dropped: 3, is_loss_excused: true }) == :calm
+}
+
 test "it sheds the surplus, and a share for the backlog" {
   // An excess of 200ms is a tenth of the drain time.
   expect defaults.amount_to_shed(traffic_of(1300, 1000, 220ms)) == 300 + 100

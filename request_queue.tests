@@ -1,4 +1,5 @@
 import cores
+import ./shedder { Load }
 
 fn at(importance: u8, group: u8) -> Rank { :ordinary(importance, group) }
 
@@ -214,6 +215,56 @@ test "an idle queue doesn't excuse its drops if nothing started" {
   scene.fill(["b"], 10s)
   (traffic, late) = scene.end_interval(12s)
   expect late == "b late" and not traffic.is_loss_excused and traffic.is_loss_sustained
+}
+
+test "time to spare excuses a delay with no prompt start, but a queue that grew is stalled" {
+  (has_grown, load) = each((false, Load.calm), (true, Load.stalled))
+  var scene = Scene.new(limit: 10)
+  scene.fill(["a"])
+  expect scene.take(100ms) == "a"
+  if has_grown { scene.fill(["b"], 900ms) }
+  (traffic, _) = scene.end_interval(1s)
+  expect traffic.delay == 100ms and traffic.is_delay_excused
+  expect Settings {}.load(traffic) == load
+  expect scene.queue.cutoff() == Cutoff.at(at(0, 0))
+}
+
+test "a cut in the limit isn't an overflow, so the queue is idle as soon as it's empty" {
+  (is_cut, group) = each((true, 0), (false, 1))
+  var scene = Scene.new(limit: if is_cut { 2 } else { 1 })
+  scene.fill(["a"])
+  if is_cut {
+    scene.fill(["b"], 399ms)
+    expect scene.set_limit(1, 399ms) == "b full"
+  } else {
+    expect scene.offer("b", at(0, 0), 399ms) == "b full"
+  }
+
+  expect scene.take(399ms) == "a"
+  (traffic, _) = scene.end_interval(1s)
+  expect traffic.is_delay_excused == is_cut and traffic.is_loss_excused == is_cut
+  expect scene.queue.cutoff() == Cutoff.at(at(0, u8(group)))
+}
+
+test "the first interval is timed from the first call, even if that finds the queue empty" {
+  (takes_first, group) = each((false, 1), (true, 0))
+  var scene = Scene.new(limit: 1)
+  if takes_first { expect scene.take(9s) == "none" }
+  scene.fill(["a"], 10s)
+  expect scene.offer("b", at(0, 0), 10s) == "b full"
+  expect scene.take(10.5s) == "a"
+  (traffic, _) = scene.end_interval(11s)
+  expect traffic.is_delay_excused == takes_first and traffic.is_loss_excused == takes_first
+  expect scene.queue.cutoff() == Cutoff.at(at(0, u8(group)))
+}
+
+test "one time that's far ahead stops the queue's clock" {
+  var scene = Scene.new(limit: 10)
+  expect scene.take(1h) == "none"
+  scene.fill(["a"], 0s)
+  expect scene.take(10m) == "a"
+  (traffic, late) = scene.end_interval(10m)
+  expect late == "" and traffic.started == 1 and traffic.delay == 0s
 }
 
 test "the earliest and latest times can be passed" {

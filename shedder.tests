@@ -72,6 +72,22 @@ test "a long delay is an overload unless more started promptly than the service 
   expect shedder.run_interval(late, 1020ms) == :ordinary(0, u8(group))
 }
 
+test "when drops show an overload, an excused delay still adds its share for the backlog" {
+  var shedder = Shedder.new()
+  for lowest_group in [0, 2] {
+    for n in 0..100 { _ = shedder.admit(:ordinary(0, u8(n / 10))) }
+    for delay in [0s, 240ms] {
+      for _ in 0..45 { shedder.report_delay(delay) }
+    }
+
+    for _ in 0..10 { shedder.report_drop() }
+    traffic = shedder.end_interval()
+    expect traffic.delay == 120ms and traffic.is_delay_excused and not traffic.is_loss_excused
+    expect shedder.settings.amount_to_shed(traffic) == 14
+    expect shedder.cutoff() == Cutoff.at(:ordinary(0, u8(lowest_group)))
+  }
+}
+
 test "the known capacity is the most that started in any interval of an overload" {
   var shedder = Shedder.new()
   for (started, known) in [(150, 150), (200, 200), (90, 200)] {
