@@ -1,4 +1,6 @@
-// Decides whether an interval was overloaded, and how much to shed or let back in.
+// The settings, and how much they say to shed or let back in after an interval.
+
+part verdict
 
 import ./groups { Period }
 import ./histogram { Stride }
@@ -26,80 +28,6 @@ pub data Settings {
   // An interval is lossy if its drops are more than this percent of its drops and starts together,
   // unless a burst excuses them.
   tolerance_percent: Tolerance = 2,
-}
-
-// What happened in one interval.
-pub data Traffic {
-  arrived: Size,
-  admitted: Size,
-
-  // The requests that left the queue to be worked on, whenever they were admitted.
-  started: Size,
-
-  // The mean queueing delay of those, or none if there weren't any.
-  delay: Delay?,
-
-  // The requests that were admitted, in this interval or an earlier one, and then dropped.
-  dropped: Size = 0,
-
-  // Whether it was lossy, and an earlier interval was lossy or overloaded, with no calm one since.
-  is_loss_sustained: Bool = false,
-
-  // Whether the mean delay was above the target, but is put down to a burst and not an overload.
-  is_delay_excused: Bool = false,
-
-  // The same for drops that were over the tolerance. Only a RequestQueue can tell.
-  is_loss_excused: Bool = false,
-}
-
-// An interval is stalled if it admitted requests but started none, so that there's no delay to
-// read. So is a lossy one that may have been just a short pause, and one whose burst left a longer
-// queue behind, since that may be the start of an overload.
-pub type Load = calm | overloaded | stalled
-
-pub fn Settings.is_lossy(self, dropped: Size, started: Size, is_excused: Bool = false) -> Bool {
-  claim result == (not is_excused and 100 * dropped > @tolerance_percent * (dropped + started))
-
-  // The drops are all on one side, since a product of the sum could overflow.
-  not is_excused and dropped * (100 - @tolerance_percent) > started * @tolerance_percent
-}
-
-// Whether the service kept up with an interval's requests, however long some of them waited. One
-// that starts promptly, which is within the target delay, shows that there was no standing queue.
-// An overload begins with a few of those too, but falls behind by more.
-internal fn has_kept_up(admitted: Size, started: Size, started_promptly: Size) -> Bool {
-  started_promptly > max(admitted - started, 0)
-}
-
-pub fn Settings.load(self, traffic: Traffic) -> Load {
-  spec is_slow = traffic.delay is some(delay) and delay > @target_delay
-  spec is_lossy = @is_lossy(traffic.dropped, traffic.started, traffic.is_loss_excused)
-  spec has_queue_grown = traffic.admitted > traffic.started + traffic.dropped
-
-  claim never panics
-  claim (result is :overloaded)
-    == ((is_slow and not traffic.is_delay_excused)
-      or (is_lossy and traffic.started > 0 and traffic.is_loss_sustained))
-  claim (result is :stalled)
-    == (result is not :overloaded
-      and (is_lossy
-        or (traffic.is_delay_excused and has_queue_grown)
-        or (traffic.delay is none and traffic.admitted > 0)))
-
-  if traffic.delay is some(delay) and delay > @target_delay and not traffic.is_delay_excused {
-    return :overloaded
-  }
-
-  if @is_lossy(traffic.dropped, traffic.started, traffic.is_loss_excused) {
-    return if traffic.started > 0 and traffic.is_loss_sustained { :overloaded } else { :stalled }
-  }
-
-  if traffic.is_delay_excused and traffic.admitted - traffic.started > traffic.dropped {
-    return :stalled
-  }
-
-  // A cutoff that admits nothing causes no reports, so it would never loosen if it waited for one.
-  if traffic.delay is none and traffic.admitted > 0 { :stalled } else { :calm }
 }
 
 // How many fewer requests to admit after an overloaded interval. The workers were busy, so the

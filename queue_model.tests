@@ -82,9 +82,9 @@ fn Model.take(edit self, now: Int) -> (Int?, List<TurnedAway<Int>>) {
 
 fn Model.end_interval(edit self, now: Int) -> (Traffic, List<TurnedAway<Int>>) {
   late = @drop_late(now)
-  if 5 * @idleness.count(is_idle => is_idle) > 3 * @idleness.size { @gate.report_mostly_idle() }
+  is_mostly_idle = 5 * @idleness.count(is_idle => is_idle) > 3 * @idleness.size
   @idleness.clear()
-  (@gate.end_interval(), late)
+  (@gate.end_timed_interval(is_mostly_idle), late)
 }
 
 // Drops from the back, but passes over a job that's exempt, or that ranks above one that would have

@@ -203,8 +203,8 @@ pub fn RequestQueue.end_interval(
   }
 
   late = @advance_to(now)
-  if @idle_timer.end_interval(@latest) { @gate.report_mostly_idle() }
-  (@gate.end_interval(), late)
+  is_mostly_idle = @idle_timer.end_interval(@latest)
+  (@gate.end_timed_interval(is_mostly_idle), late)
 }
 
 // Changes the limit at once, and leaves the cutoff alone. If too many are waiting, it drops those

@@ -11,7 +11,7 @@ import ./cutoff as cutoffs
 import ./groups
 import ./histogram { Histogram, Stride }
 import ./hold { Holds }
-import ./policy
+import ./policy { Strain }
 import ./rank as ranks { Position }
 
 pub type Importance = ranks.Importance
@@ -40,14 +40,8 @@ pub port type Shedder {
   started_promptly: Size = 0,
   total_delay: Delay = 0s,
   dropped: Size = 0,
-  is_mostly_idle: Bool = false,
   stride: Stride = 1,
-
-  // An overload lasts from an overloaded interval to the next calm one. Stalls don't affect it.
-  is_in_overload: Bool = false,
-
-  // Whether an interval has been lossy or overloaded, with no calm one since.
-  is_strained: Bool = false,
+  strain: Strain = :unstrained,
 
   // The most requests that started in an interval of the latest overload. Its last interval alone
   // would be too low, since the queue may have run dry partway through.
@@ -69,21 +63,21 @@ pub port type Shedder {
   }
 
   // Each field changes only in the methods that claim how it does.
-  claim every pub method except [end_interval] { @current == old @current }
-  claim every pub method except [admit, end_interval] { identical(@arrivals, old @arrivals) }
-  claim every pub method except [report_delay, end_interval] {
+  claim every pub method except [end_interval, end_timed_interval] { @current == old @current }
+  claim every pub method except [admit, end_interval, end_timed_interval] {
+    identical(@arrivals, old @arrivals)
+  }
+  claim every pub method except [report_delay, end_interval, end_timed_interval] {
     @started == old @started
       and @started_promptly == old @started_promptly
       and @total_delay == old @total_delay
   }
-  claim every pub method except [report_drop, end_interval] { @dropped == old @dropped }
-  claim every pub method except [report_mostly_idle, end_interval] {
-    @is_mostly_idle == old @is_mostly_idle
+  claim every pub method except [report_drop, end_interval, end_timed_interval] {
+    @dropped == old @dropped
   }
-  claim every pub method except [end_interval] {
+  claim every pub method except [end_interval, end_timed_interval] {
     @stride == old @stride
-      and @is_in_overload == old @is_in_overload
-      and @is_strained == old @is_strained
+      and @strain == old @strain
       and @known_capacity == old @known_capacity
       and @holds == old @holds
       and @calm_run == old @calm_run
@@ -92,18 +86,14 @@ pub port type Shedder {
 
 // Whether nothing has been counted in this interval yet.
 spec fn Shedder.is_interval_empty(self) -> Bool {
-  @arrivals.total == 0
-    and @started == 0
-    and @total_delay == 0s
-    and @dropped == 0
-    and not @is_mostly_idle
+  @arrivals.total == 0 and @started == 0 and @total_delay == 0s and @dropped == 0
 }
 
 pub fn Shedder.new(settings: Settings = Settings {}) -> Shedder {
   claim never panics
   claim result.cutoff() == Cutoff.open()
   claim result.settings == settings and result.is_interval_empty()
-  claim not result.is_in_overload and not result.is_strained and result.known_capacity == 0
+  claim result.strain is :unstrained and result.known_capacity == 0
   claim result.holds.latest is none and result.holds.calm_cutoff == Cutoff.open()
   claim every importance: Importance { not result.arrivals.has_seen(importance) }
   claim every position: Position { result.arrivals.last_size_at(position) == 0 }
@@ -159,21 +149,22 @@ pub fn Shedder.report_drop(edit self) {
   @dropped += 1
 }
 
-// Reports that the queue was mostly idle in this interval. It takes a clock to know that, so only a
-// RequestQueue does.
-internal fn Shedder.report_mostly_idle(edit self) {
-  claim @is_mostly_idle
-
-  @is_mostly_idle = true
-}
-
 // Moves the cutoff and starts a new interval. Returns what happened in the one that ended.
 pub fn Shedder.end_interval(edit self) -> Traffic {
+  claim terminates
+  claim never panics
+  claim not result.is_loss_excused
+
+  @end_timed_interval(is_mostly_idle: false)
+}
+
+// The same for a RequestQueue, which has a clock, and so knows whether it was mostly idle.
+internal fn Shedder.end_timed_interval(edit self, is_mostly_idle: Bool) -> Traffic {
   spec before = old @current
   spec arrivals = old @arrivals
   spec its_room = (old @settings).room_to_grow(result, old @known_capacity)
   spec its_floor = (old @holds).floor(arrivals, its_room)
-  spec had_time_to_spare = old @is_mostly_idle and old @started > 0
+  spec had_time_to_spare = is_mostly_idle and old @started > 0
   spec is_over_tolerance = (old @settings).is_lossy(old @dropped, old @started)
   spec is_lossy = is_over_tolerance and not had_time_to_spare
   spec is_slow = result.delay is some(mean) and mean > (old @settings).target_delay
@@ -185,7 +176,7 @@ pub fn Shedder.end_interval(edit self) -> Traffic {
   claim result.arrived == arrivals.total
   claim result.admitted == arrivals.total - arrivals.refusals(before)
   claim result.started == old @started and result.dropped == old @dropped
-  claim result.is_loss_sustained == (is_lossy and old @is_strained)
+  claim result.is_loss_sustained == (is_lossy and (old @strain) is not :unstrained)
   claim result.is_delay_excused == (is_slow and (has_kept_up or had_time_to_spare))
   claim result.is_loss_excused == (is_over_tolerance and had_time_to_spare)
 
@@ -269,22 +260,22 @@ pub fn Shedder.end_interval(edit self) -> Traffic {
   }
 
   // A new overload replaces the known capacity, and one that goes on can only raise it.
-  claim @is_in_overload == match @settings.load(result) {
+  claim (@strain is :overloaded) == match @settings.load(result) {
     :overloaded => true
     :calm => false
-    :stalled => old @is_in_overload
+    :stalled => (old @strain) is :overloaded
   }
 
   claim @known_capacity == match @settings.load(result) {
-    :overloaded if old @is_in_overload => max(old @known_capacity, result.started)
+    :overloaded if (old @strain) is :overloaded => max(old @known_capacity, result.started)
     :overloaded => result.started
     :calm | :stalled => old @known_capacity
   }
 
-  claim @is_strained == match @settings.load(result) {
+  claim (@strain is not :unstrained) == match @settings.load(result) {
     :overloaded => true
     :calm => false
-    :stalled => is_lossy or old @is_strained
+    :stalled => is_lossy or (old @strain) is not :unstrained
   }
 
   // Every calm interval counts toward recovery.
@@ -297,20 +288,19 @@ pub fn Shedder.end_interval(edit self) -> Traffic {
     :stalled => @calm_run == old @calm_run
   }
 
-  traffic = @traffic()
+  verdict = @settings.judge(@counted(), @started_promptly, is_mostly_idle, @strain)
+  traffic = verdict.traffic
   cutoff_in_force = @current
-  match @settings.load(traffic) {
+  match verdict.load {
     :overloaded => {
       @current = @arrivals.tighten(@current, @settings.amount_to_shed(traffic))
       @holds = @holds.after_overload(@arrivals, traffic.admitted, cutoff_in_force, to: @current)
-      if not @is_in_overload or traffic.started > @known_capacity {
+      if @strain is not :overloaded or traffic.started > @known_capacity {
         @known_capacity = traffic.started
       }
 
       @stride = 1
       @calm_run = proof_only(CalmRun {})
-      @is_in_overload = true
-      @is_strained = true
     }
     :calm => {
       room = @settings.room_to_grow(traffic, @known_capacity)
@@ -324,42 +314,23 @@ pub fn Shedder.end_interval(edit self) -> Traffic {
       @current = @arrivals.loosen(@current, room, @stride, floor)
       @holds = @holds.after_calm(@arrivals, room, cutoff_in_force)
       @stride = policy.next_stride(@stride, traffic, @known_capacity)
-      @is_in_overload = false
-      @is_strained = false
     }
-    :stalled => if @settings.is_lossy(@dropped, @started, traffic.is_loss_excused) {
-      @is_strained = true
-    }
+    :stalled => {}
   }
 
+  @strain = verdict.strain
   @arrivals.roll_over(cutoff_in_force)
   @started = 0
   @started_promptly = 0
   @total_delay = 0s
   @dropped = 0
-  @is_mostly_idle = false
   traffic
 }
 
-fn Shedder.traffic(self) -> Traffic {
+fn Shedder.counted(self) -> Traffic {
   admitted = @arrivals.total - @arrivals.refused_by(@current)
   delay: Delay? = if @started == 0 { none } else { @total_delay / @started }
-  is_slow = delay is some(mean) and mean > @settings.target_delay
-  is_over_tolerance = @settings.is_lossy(@dropped, @started)
-  has_kept_up = policy.has_kept_up(admitted, @started, @started_promptly)
-
-  // If nothing started, the workers may be gone and not idle.
-  had_time_to_spare = @is_mostly_idle and @started > 0
-  Traffic {
-    arrived: @arrivals.total,
-    admitted,
-    started: @started,
-    delay,
-    dropped: @dropped,
-    is_loss_sustained: @is_strained and is_over_tolerance and not had_time_to_spare,
-    is_delay_excused: is_slow and (has_kept_up or had_time_to_spare),
-    is_loss_excused: is_over_tolerance and had_time_to_spare,
-  }
+  Traffic { arrived: @arrivals.total, admitted, started: @started, delay, dropped: @dropped }
 }
 
 // Nothing calls this. It's here to prove that only a full count can make these calls panic.
