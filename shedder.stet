@@ -8,6 +8,7 @@ must only panic explicitly
 part recovery
 
 import ./cutoff as cutoffs
+import ./departures { Departures }
 import ./groups
 import ./histogram { Histogram, Stride }
 import ./hold { Holds }
@@ -34,12 +35,7 @@ pub port type Shedder {
   pub readonly settings: Settings,
   current: Cutoff = Cutoff.open(),
   arrivals: Histogram = Histogram.new(),
-  started: Size = 0,
-
-  // Those of them that waited no longer than the target delay.
-  started_promptly: Size = 0,
-  total_delay: Delay = 0s,
-  dropped: Size = 0,
+  departures: Departures = Departures {},
   stride: Stride = 1,
   strain: Strain = :unstrained,
 
@@ -51,7 +47,7 @@ pub port type Shedder {
   // recovery.stet uses this to bound the time that it takes for everyone to get back in.
   calm_run: ProofOnly<CalmRun> = proof_only(CalmRun {}),
 }
-  claim @started_promptly <= @started
+  claim @departures.started_promptly <= @departures.started
   claim 0 <= @calm_run.roomy <= @calm_run.intervals and @stride > min(@calm_run.intervals, 255)
   claim 0 <= @calm_run.held <= min(@calm_run.intervals, 128 - @holds.time_left())
   claim @holds.time_left() == 0 or @calm_run.held == @calm_run.intervals
@@ -67,13 +63,8 @@ pub port type Shedder {
   claim every pub method except [admit, end_interval, end_timed_interval] {
     identical(@arrivals, old @arrivals)
   }
-  claim every pub method except [report_delay, end_interval, end_timed_interval] {
-    @started == old @started
-      and @started_promptly == old @started_promptly
-      and @total_delay == old @total_delay
-  }
-  claim every pub method except [report_drop, end_interval, end_timed_interval] {
-    @dropped == old @dropped
+  claim every pub method except [report_delay, report_drop, end_interval, end_timed_interval] {
+    @departures == old @departures
   }
   claim every pub method except [end_interval, end_timed_interval] {
     @stride == old @stride
@@ -86,7 +77,7 @@ pub port type Shedder {
 
 // Whether nothing has been counted in this interval yet.
 spec fn Shedder.is_interval_empty(self) -> Bool {
-  @arrivals.total == 0 and @started == 0 and @total_delay == 0s and @dropped == 0
+  @arrivals.total == 0 and @departures == Departures {}
 }
 
 pub fn Shedder.new(settings: Settings = Settings {}) -> Shedder {
@@ -130,23 +121,30 @@ pub fn Shedder.admit(edit self, rank: Rank) -> Bool {
 // Reports how long a request waited before work on it started. Report every one, exempt or not, and
 // not a sample, since the number of reports is taken as what the service can get through.
 pub fn Shedder.report_delay(edit self, delay: Delay) {
-  claim @started == old @started + 1
-  claim @started_promptly == old @started_promptly + Int(delay <= @settings.target_delay)
+  spec before = old @departures
+
+  claim @departures.started == before.started + 1 and @departures.dropped == before.dropped
+  claim @departures.started_promptly
+    == before.started_promptly + Int(delay <= @settings.target_delay)
 
   // A Duration stops at 2^60 microseconds, which is some 36,000 years.
-  claim @total_delay.micros() == min((old @total_delay).micros() + delay.micros(), 1 << 60)
+  claim @departures.total_delay.micros()
+    == min(before.total_delay.micros() + delay.micros(), 1 << 60)
 
-  @started += 1
-  if delay <= @settings.target_delay { @started_promptly += 1 }
-  @total_delay += delay
+  @departures.started += 1
+  if delay <= @settings.target_delay { @departures.started_promptly += 1 }
+  @departures.total_delay += delay
 }
 
 // Reports that an admitted request will never start, because the queue was full or it waited too
 // long. A request that `admit` refused isn't a drop.
 pub fn Shedder.report_drop(edit self) {
-  claim @dropped == old @dropped + 1
+  spec before = old @departures
 
-  @dropped += 1
+  claim @departures.dropped == before.dropped + 1
+  claim @departures == Departures { ..before, dropped: @departures.dropped }
+
+  @departures.dropped += 1
 }
 
 // Moves the cutoff and starts a new interval. Returns what happened in the one that ended.
@@ -164,27 +162,23 @@ internal fn Shedder.end_timed_interval(edit self, is_mostly_idle: Bool) -> Traff
   spec arrivals = old @arrivals
   spec its_room = (old @settings).room_to_grow(result, old @known_capacity)
   spec its_floor = (old @holds).floor(arrivals, its_room)
-  spec had_time_to_spare = is_mostly_idle and old @started > 0
-  spec is_over_tolerance = (old @settings).is_lossy(old @dropped, old @started)
+  spec had_time_to_spare = is_mostly_idle and (old @departures).started > 0
+  spec is_over_tolerance =
+    (old @settings).is_lossy((old @departures).dropped, (old @departures).started)
   spec is_lossy = is_over_tolerance and not had_time_to_spare
   spec is_slow = result.delay is some(mean) and mean > (old @settings).target_delay
-  spec has_kept_up = old @started_promptly > max(result.admitted - result.started, 0)
+  spec has_kept_up = (old @departures).started_promptly > max(result.admitted - result.started, 0)
   spec has_queue_grown = result.admitted > result.started + result.dropped
 
   claim terminates
   claim never panics
   claim result.arrived == arrivals.total
   claim result.admitted == arrivals.total - arrivals.refusals(before)
-  claim result.started == old @started and result.dropped == old @dropped
+  claim result.started == (old @departures).started and result.dropped == (old @departures).dropped
   claim result.is_loss_sustained == (is_lossy and (old @strain) is not :unstrained)
   claim result.is_delay_excused == (is_slow and (has_kept_up or had_time_to_spare))
   claim result.is_loss_excused == (is_over_tolerance and had_time_to_spare)
-
-  // The delay is the mean of those reported, rounded down to a microsecond.
-  claim (result.delay is none) == (result.started == 0)
-  claim if result.delay is some(mean) {
-    0 <= (old @total_delay).micros() - mean.micros() * result.started < result.started
-  }
+  claim result.delay == (old @departures).mean_delay()
 
   claim @is_interval_empty() and @arrivals.remembers(arrivals, before)
   claim if @settings.load(result) is :stalled { @cutoff() == before }
@@ -201,7 +195,9 @@ internal fn Shedder.end_timed_interval(edit self, is_mostly_idle: Bool) -> Traff
   }
 
   // A service that got through all that it admitted, and had no standing queue, never sheds more.
-  claim if result.started >= result.admitted and result.dropped == 0 and old @started_promptly > 0 {
+  claim if result.started >= result.admitted
+      and result.dropped == 0
+      and (old @departures).started_promptly > 0 {
     @settings.load(result) is :calm
   }
 
@@ -288,7 +284,7 @@ internal fn Shedder.end_timed_interval(edit self, is_mostly_idle: Bool) -> Traff
     :stalled => @calm_run == old @calm_run
   }
 
-  verdict = @settings.judge(@counted(), @started_promptly, is_mostly_idle, @strain)
+  verdict = @settings.judge(@counted(), @departures.started_promptly, is_mostly_idle, @strain)
   traffic = verdict.traffic
   cutoff_in_force = @current
   match verdict.load {
@@ -320,22 +316,24 @@ internal fn Shedder.end_timed_interval(edit self, is_mostly_idle: Bool) -> Traff
 
   @strain = verdict.strain
   @arrivals.roll_over(cutoff_in_force)
-  @started = 0
-  @started_promptly = 0
-  @total_delay = 0s
-  @dropped = 0
+  @departures = Departures {}
   traffic
 }
 
 fn Shedder.counted(self) -> Traffic {
-  admitted = @arrivals.total - @arrivals.refused_by(@current)
-  delay: Delay? = if @started == 0 { none } else { @total_delay / @started }
-  Traffic { arrived: @arrivals.total, admitted, started: @started, delay, dropped: @dropped }
+  Traffic {
+    arrived: @arrivals.total,
+    admitted: @arrivals.total - @arrivals.refused_by(@current),
+    started: @departures.started,
+    delay: @departures.mean_delay(),
+    dropped: @departures.dropped,
+  }
 }
 
 // Nothing calls this. It's here to prove that only a full count can make these calls panic.
-fn Shedder.count_request(edit self, rank: Rank, delay: Delay) {
-  require @arrivals.total < 1 << 56 and @started < 1 << 56 and @dropped < 1 << 56
+fn Shedder.prove_counting_never_panics(edit self, rank: Rank, delay: Delay) {
+  require @arrivals.total < 1 << 56
+  require @departures.started < 1 << 56 and @departures.dropped < 1 << 56
 
   claim never panics
 
