@@ -26,18 +26,27 @@ spec fn CalmRun.fewest_groups_opened(self) -> Int {
   ramp * (ramp + 1) / 2 + 256 * (roomy - ramp) + (@intervals - @held - roomy)
 }
 
+// Whether the calm run agrees with the stride, and with what's left of any hold.
+spec fn Controller.is_calm_run_in_step(self) -> Bool {
+  run = @calm_run
+  0 <= run.roomy <= run.intervals
+    and @stride > min(run.intervals, 255)
+    and 0 <= run.held <= min(run.intervals, 128 - @holds.time_left())
+    and (@holds.time_left() == 0 or run.held == run.intervals)
+}
+
 // Whether the cutoff has come as far as the calm run should have brought it.
-spec fn Shedder.is_recovering_on_time(self) -> Bool {
-  refused = @arrivals.groups_refused(@current)
-  all = @arrivals.groups_refused(Cutoff.at(:exempt))
+spec fn Controller.is_recovering_on_time(self, arrivals: Histogram) -> Bool {
+  refused = arrivals.groups_refused(@cutoff)
+  all = arrivals.groups_refused(Cutoff.at(:exempt))
   @calm_run.intervals == @calm_run.held
-    or @current == Cutoff.open()
+    or @cutoff == Cutoff.open()
     or 0 < refused <= all - @calm_run.fewest_groups_opened()
 }
 
 // This holds after any sequence of calls, and so for any traffic.
 pub proof fn everyone_gets_back_in(shedder: Shedder) {
-  spec run = shedder.calm_run
+  spec run = shedder.controller.calm_run
   spec importances = shedder.arrivals.importances_seen()
   spec is_open = shedder.cutoff() == Cutoff.open()
 

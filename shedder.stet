@@ -5,14 +5,14 @@ pub module
 // A server shares this package's state among its requests, where a panic would end the process.
 must only panic explicitly
 
-part recovery
+part controller, recovery
 
 import ./cutoff as cutoffs
 import ./departures { Departures }
 import ./groups
 import ./histogram { Histogram, Stride }
 import ./hold { Holds }
-import ./policy { Strain }
+import ./policy { Strain, Verdict }
 import ./rank as ranks { Position }
 
 pub type Importance = ranks.Importance
@@ -33,33 +33,19 @@ pub type Load = policy.Load
 // cores, make a locked port of it.
 pub port type Shedder {
   pub readonly settings: Settings,
-  current: Cutoff = Cutoff.open(),
+
+  // What's been counted in this interval.
   arrivals: Histogram = Histogram.new(),
   departures: Departures = Departures {},
-  stride: Stride = 1,
+
+  // What the earlier ones have led to.
   strain: Strain = :unstrained,
-
-  // The most requests that started in an interval of the latest overload. Its last interval alone
-  // would be too low, since the queue may have run dry partway through.
-  known_capacity: Size = 0,
-  holds: Holds = Holds {},
-
-  // recovery.stet uses this to bound the time that it takes for everyone to get back in.
-  calm_run: ProofOnly<CalmRun> = proof_only(CalmRun {}),
+  controller: Controller = Controller {},
 }
   claim @departures.started_promptly <= @departures.started
-  claim 0 <= @calm_run.roomy <= @calm_run.intervals and @stride > min(@calm_run.intervals, 255)
-  claim 0 <= @calm_run.held <= min(@calm_run.intervals, 128 - @holds.time_left())
-  claim @holds.time_left() == 0 or @calm_run.held == @calm_run.intervals
-  claim @is_recovering_on_time()
-
-  // A held group is never let in.
-  claim if @holds.latest is some(hold) and hold.left > 0 {
-    not @current.admits(Rank.at_position(hold.position))
-  }
+  claim @controller.is_calm_run_in_step() and @controller.is_recovering_on_time(@arrivals)
 
   // Each field changes only in the methods that claim how it does.
-  claim every pub method except [end_interval, end_timed_interval] { @current == old @current }
   claim every pub method except [admit, end_interval, end_timed_interval] {
     identical(@arrivals, old @arrivals)
   }
@@ -67,11 +53,7 @@ pub port type Shedder {
     @departures == old @departures
   }
   claim every pub method except [end_interval, end_timed_interval] {
-    @stride == old @stride
-      and @strain == old @strain
-      and @known_capacity == old @known_capacity
-      and @holds == old @holds
-      and @calm_run == old @calm_run
+    @strain == old @strain and identical(@controller, old @controller)
   }
   claim every pub method { @settings == old @settings }
 
@@ -84,8 +66,9 @@ pub fn Shedder.new(settings: Settings = Settings {}) -> Shedder {
   claim never panics
   claim result.cutoff() == Cutoff.open()
   claim result.settings == settings and result.is_interval_empty()
-  claim result.strain is :unstrained and result.known_capacity == 0
-  claim result.holds.latest is none and result.holds.calm_cutoff == Cutoff.open()
+  claim result.strain is :unstrained and result.controller.known_capacity == 0
+  claim result.controller.holds.latest is none
+  claim result.controller.holds.calm_cutoff == Cutoff.open()
   claim every importance: Importance { not result.arrivals.has_seen(importance) }
   claim every position: Position { result.arrivals.last_size_at(position) == 0 }
 
@@ -93,7 +76,7 @@ pub fn Shedder.new(settings: Settings = Settings {}) -> Shedder {
 }
 
 // Send this with each response, including refusals, so that callers can refuse doomed work early.
-pub fn Shedder.cutoff(self) -> Cutoff { @current }
+pub fn Shedder.cutoff(self) -> Cutoff { @controller.cutoff }
 
 // Counts an arrival, and returns whether it may join the queue.
 pub fn Shedder.admit(edit self, rank: Rank) -> Bool {
@@ -114,8 +97,8 @@ pub fn Shedder.admit(edit self, rank: Rank) -> Bool {
   }
 
   @arrivals.record(rank)
-  proof @arrivals.groups_only_grow(old @arrivals, @current)
-  @current.admits(rank)
+  proof @arrivals.groups_only_grow(old @arrivals, @controller.cutoff)
+  @controller.cutoff.admits(rank)
 }
 
 // Reports how long a request waited before work on it started. Report every one, exempt or not, and
@@ -151,179 +134,71 @@ pub fn Shedder.report_drop(edit self) {
 pub fn Shedder.end_interval(edit self) -> Traffic {
   claim terminates
   claim never panics
-  claim not result.is_loss_excused
+  claim @follows(old self, result, is_mostly_idle: false)
+  claim @settings.load(result) is :calm or @admits_no_more_than(old self)
 
   @end_timed_interval(is_mostly_idle: false)
 }
 
 // The same for a RequestQueue, which has a clock, and so knows whether it was mostly idle.
 internal fn Shedder.end_timed_interval(edit self, is_mostly_idle: Bool) -> Traffic {
-  spec before = old @current
-  spec arrivals = old @arrivals
-  spec its_room = (old @settings).room_to_grow(result, old @known_capacity)
-  spec its_floor = (old @holds).floor(arrivals, its_room)
-  spec had_time_to_spare = is_mostly_idle and (old @departures).started > 0
-  spec is_over_tolerance =
-    (old @settings).is_lossy((old @departures).dropped, (old @departures).started)
-  spec is_lossy = is_over_tolerance and not had_time_to_spare
-  spec is_slow = result.delay is some(mean) and mean > (old @settings).target_delay
-  spec has_kept_up = (old @departures).started_promptly > max(result.admitted - result.started, 0)
-  spec has_queue_grown = result.admitted > result.started + result.dropped
-
   claim terminates
   claim never panics
-  claim result.arrived == arrivals.total
-  claim result.admitted == arrivals.total - arrivals.refusals(before)
-  claim result.started == (old @departures).started and result.dropped == (old @departures).dropped
-  claim result.is_loss_sustained == (is_lossy and (old @strain) is not :unstrained)
-  claim result.is_delay_excused == (is_slow and (has_kept_up or had_time_to_spare))
-  claim result.is_loss_excused == (is_over_tolerance and had_time_to_spare)
-  claim result.delay == (old @departures).mean_delay()
+  claim @follows(old self, result, is_mostly_idle)
+  claim @settings.load(result) is :calm or @admits_no_more_than(old self)
 
-  claim @is_interval_empty() and @arrivals.remembers(arrivals, before)
-  claim if @settings.load(result) is :stalled { @cutoff() == before }
-
-  // Overload never lets in a request that was being refused. Nor does any long delay while the
-  // queue is growing.
-  claim if is_slow and (not (has_kept_up or had_time_to_spare) or has_queue_grown) {
-    every rank: Rank { before.admits(rank) or not @cutoff().admits(rank) }
+  Verdict { traffic, load, strain } =
+    @settings.judge(@counted(), @departures.started_promptly, is_mostly_idle, @strain)
+  controller = match load {
+    :overloaded => @controller.after_overload(@settings, @arrivals, traffic, @strain)
+    :calm => @controller.after_calm(@settings, @arrivals, traffic)
+    :stalled => @controller
   }
 
-  // Nor does a lossy interval, whatever its kind.
-  claim if is_lossy {
-    every rank: Rank { before.admits(rank) or not @cutoff().admits(rank) }
-  }
-
-  // A service that got through all that it admitted, and had no standing queue, never sheds more.
-  claim if result.started >= result.admitted
-      and result.dropped == 0
-      and (old @departures).started_promptly > 0 {
-    @settings.load(result) is :calm
-  }
-
-  // Nor does one with time to spare, whatever it dropped.
-  claim if had_time_to_spare {
-    @settings.load(result) is :calm or (has_queue_grown and @cutoff() == before)
-  }
-
-  // It sheds the needed amount, or else all that it can, and no nearer cutoff would have.
-  claim if @settings.load(result) is :overloaded {
-    arrivals.is_nearest_to_shed(@settings.amount_to_shed(result), from: before, to: @cutoff())
-  }
-
-  claim if @settings.load(result) is :calm {
-    @cutoff().lowest_admitted().is_below(before.lowest_admitted()) or @cutoff() == its_floor
-  }
-
-  // It lets in all that the stride, the room and any hold allow, and no more.
-  claim if @settings.load(result) is :calm {
-    arrivals.is_furthest_within_limits(
-      its_room,
-      old @stride,
-      from: before,
-      to: @cutoff(),
-      floor: its_floor,
-    )
-  }
-
-  // Whoever a calm interval refuses, though it had the stride and the room for them, is at or below
-  // a group that was being held.
-  claim if @settings.load(result) is :calm {
-    every rank: Rank {
-      if not @cutoff().admits(rank)
-          and arrivals.is_within_limits(its_room, old @stride, from: before, to: Cutoff.at(rank)) {
-        (old @holds).latest is some(hold)
-          and hold.left > 0
-          and not Rank.at_position(hold.position).is_below(rank)
-      }
-    }
-  }
-
-  claim @holds == match @settings.load(result) {
-    :overloaded => (old @holds).after_overload(arrivals, result.admitted, before, to: @cutoff())
-    :calm => (old @holds).after_calm(arrivals, its_room, before)
-    :stalled => old @holds
-  }
-
-  claim @stride == match @settings.load(result) {
-    :overloaded => 1
-    :calm => policy.next_stride(old @stride, result, old @known_capacity)
-    :stalled => old @stride
-  }
-
-  claim every importance: Importance {
-    @arrivals.has_seen(importance) == arrivals.has_seen(importance)
-  }
-
-  // A new overload replaces the known capacity, and one that goes on can only raise it.
-  claim (@strain is :overloaded) == match @settings.load(result) {
-    :overloaded => true
-    :calm => false
-    :stalled => (old @strain) is :overloaded
-  }
-
-  claim @known_capacity == match @settings.load(result) {
-    :overloaded if (old @strain) is :overloaded => max(old @known_capacity, result.started)
-    :overloaded => result.started
-    :calm | :stalled => old @known_capacity
-  }
-
-  claim (@strain is not :unstrained) == match @settings.load(result) {
-    :overloaded => true
-    :calm => false
-    :stalled => is_lossy or (old @strain) is not :unstrained
-  }
-
-  // Every calm interval counts toward recovery.
-  claim match @settings.load(result) {
-    :overloaded => @calm_run == CalmRun {}
-    :calm => @calm_run == (old @calm_run).extended(
-      is_roomy: arrivals.has_room_for_stride(its_room, old @stride, from: before),
-      is_held: its_floor != Cutoff.open(),
-    )
-    :stalled => @calm_run == old @calm_run
-  }
-
-  verdict = @settings.judge(@counted(), @departures.started_promptly, is_mostly_idle, @strain)
-  traffic = verdict.traffic
-  cutoff_in_force = @current
-  match verdict.load {
-    :overloaded => {
-      @current = @arrivals.tighten(@current, @settings.amount_to_shed(traffic))
-      @holds = @holds.after_overload(@arrivals, traffic.admitted, cutoff_in_force, to: @current)
-      if @strain is not :overloaded or traffic.started > @known_capacity {
-        @known_capacity = traffic.started
-      }
-
-      @stride = 1
-      @calm_run = proof_only(CalmRun {})
-    }
-    :calm => {
-      room = @settings.room_to_grow(traffic, @known_capacity)
-      floor = @holds.floor(@arrivals, room)
-      @calm_run = proof_only(
-        @calm_run.extended(
-          is_roomy: @arrivals.has_room_for_stride(room, @stride, from: @current),
-          is_held: floor != Cutoff.open(),
-        )
-      )
-      @current = @arrivals.loosen(@current, room, @stride, floor)
-      @holds = @holds.after_calm(@arrivals, room, cutoff_in_force)
-      @stride = policy.next_stride(@stride, traffic, @known_capacity)
-    }
-    :stalled => {}
-  }
-
-  @strain = verdict.strain
-  @arrivals.roll_over(cutoff_in_force)
+  @arrivals.roll_over(@controller.cutoff)
   @departures = Departures {}
+  @strain = strain
+  @controller = controller
   traffic
 }
 
+// Whether ending the interval of `before` gives this shedder and this traffic. This only joins the
+// steps together. Each rule is claimed by the step that carries it out.
+spec fn Shedder.follows(self, before: Shedder, traffic: Traffic, is_mostly_idle: Bool) -> Bool {
+  Shedder { settings, arrivals, departures, strain, controller } = before
+  verdict = settings.judge(before.counted(), departures.started_promptly, is_mostly_idle, strain)
+  moved = match settings.load(traffic) {
+    :overloaded => controller.after_overload(settings, arrivals, traffic, strain)
+    :calm => controller.after_calm(settings, arrivals, traffic)
+    :stalled => controller
+  }
+
+  traffic == verdict.traffic
+    and @strain == verdict.strain
+    and identical(@controller, moved)
+    and @is_interval_empty()
+    and @arrivals.remembers(arrivals, before.cutoff())
+    and every importance: Importance {
+      @arrivals.has_seen(importance) == arrivals.has_seen(importance)
+    }
+}
+
+spec fn Shedder.admits_no_more_than(self, before: Shedder) -> Bool {
+  every rank: Rank { before.cutoff().admits(rank) or not @cutoff().admits(rank) }
+}
+
+// This interval's traffic, before it's judged.
 fn Shedder.counted(self) -> Traffic {
+  claim terminates
+  claim never panics
+  claim result.arrived == @arrivals.total
+  claim result.admitted == @arrivals.total - @arrivals.refusals(@cutoff())
+  claim result.started == @departures.started and result.dropped == @departures.dropped
+  claim result.delay == @departures.mean_delay()
+
   Traffic {
     arrived: @arrivals.total,
-    admitted: @arrivals.total - @arrivals.refused_by(@current),
+    admitted: @arrivals.total - @arrivals.refused_by(@controller.cutoff),
     started: @departures.started,
     delay: @departures.mean_delay(),
     dropped: @departures.dropped,

@@ -92,7 +92,7 @@ test "the known capacity is the most that started in any interval of an overload
   var shedder = Shedder.new()
   for (started, known) in [(150, 150), (200, 200), (90, 200)] {
     _ = shedder.run_interval(started, 1s)
-    expect shedder.known_capacity == known
+    expect shedder.controller.known_capacity == known
   }
 }
 
@@ -101,14 +101,14 @@ test "a stall doesn't split an overload in two" {
   _ = shedder.run_interval(200, 1s)
   _ = shedder.run_interval(0, 0s)
   _ = shedder.run_interval(90, 1s)
-  expect shedder.known_capacity == 200
+  expect shedder.controller.known_capacity == 200
 }
 
 test "calm intervals keep the known capacity, however many start" {
   var shedder = Shedder.new()
   _ = shedder.run_interval(200, 1s)
   _ = shedder.run_interval(each(10, 300), 0s)
-  expect shedder.known_capacity == 200
+  expect shedder.controller.known_capacity == 200
 }
 
 test "a new overload replaces the known capacity, even if it begins with a stall" {
@@ -117,7 +117,7 @@ test "a new overload replaces the known capacity, even if it begins with a stall
   _ = shedder.run_interval(200, 0s)
   for _ in 0..each(0, 1, 2) { _ = shedder.run_interval(0, 0s) }
   _ = shedder.run_interval(90, 1s)
-  expect shedder.known_capacity == 90
+  expect shedder.controller.known_capacity == 90
 }
 
 test "a lossy interval that counts as stalled doesn't carry on the last overload" {
@@ -127,7 +127,7 @@ test "a lossy interval that counts as stalled doesn't carry on the last overload
   for (started, known) in [(150, 200), (90, 90)] {
     for _ in 0..50 { shedder.report_drop() }
     _ = shedder.run_interval(started, 0s)
-    expect shedder.known_capacity == known
+    expect shedder.controller.known_capacity == known
   }
 }
 

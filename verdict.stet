@@ -46,7 +46,48 @@ internal fn Settings.judge(
   is_mostly_idle: Bool,
   strain: Strain,
 ) -> Verdict {
+  proved require started_promptly <= counted.started
+  proved require (counted.delay is none) == (counted.started == 0)
+
+  spec was_slow = counted.delay is some(mean) and mean > @target_delay
+  spec was_over_tolerance =
+    100 * counted.dropped > @tolerance_percent * (counted.dropped + counted.started)
+  spec kept_up = started_promptly > max(counted.admitted - counted.started, 0)
+  spec had_spare_time = is_mostly_idle and counted.started > 0
+  spec was_lossy = was_over_tolerance and not had_spare_time
+  spec queue_grew = counted.admitted > counted.started + counted.dropped
+
+  claim never panics
   claim result.load == @load(result.traffic)
+  claim result.traffic == Traffic {
+    ..counted,
+    is_loss_sustained: was_lossy and strain is :lossy | :overloaded,
+    is_delay_excused: was_slow and (kept_up or had_spare_time),
+    is_loss_excused: was_over_tolerance and had_spare_time,
+  }
+
+  // Only a calm interval loosens the cutoff. A lossy one is never calm, and nor is a slow one that
+  // has no excuse, or whose queue grew.
+  claim if was_lossy { result.load is not :calm }
+  claim if was_slow and (not (kept_up or had_spare_time) or queue_grew) { result.load is not :calm }
+
+  // A service that got through all that it admitted, and had no standing queue, never sheds more.
+  claim if counted.started >= counted.admitted and counted.dropped == 0 and started_promptly > 0 {
+    result.load is :calm
+  }
+
+  // Nor does one with time to spare, whatever it dropped.
+  claim if had_spare_time {
+    result.load is :calm or (queue_grew and result.load is :stalled)
+  }
+
+  // A stall neither starts nor ends an overload, but a lossy one is remembered.
+  claim match result.load {
+    :overloaded => result.strain is :overloaded
+    :calm => result.strain is :unstrained
+    :stalled if was_lossy and strain is not :overloaded => result.strain is :lossy
+    :stalled => result.strain == strain
+  }
 
   is_slow = @is_slow(counted.delay)
   is_over_tolerance = @is_over_tolerance(counted.dropped, counted.started)
