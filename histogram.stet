@@ -1,11 +1,9 @@
-// Counts an interval's arrivals by rank, and finds where a cutoff has to move to shed or let in a
-// given number of them.
+// Counts an interval's arrivals by rank, and remembers each group's size from earlier ones.
+
+part guess, moves
 
 import ./cutoff { Cutoff }
 import ./rank { Importance, Position, Rank, exempt_position, group_count, importance_count }
-
-// The most groups that one move may let back in.
-internal type Stride = Int where 1 <= it <= group_count
 
 internal type Histogram {
   // The ordinary arrivals, by position. It grows to cover the highest importance that has arrived.
@@ -146,35 +144,6 @@ internal fn Histogram.refused_by(self, cutoff: Cutoff) -> Size {
   refused
 }
 
-spec fn Histogram.refusal_goal(self, needed: Int, from: Cutoff) -> Int {
-  min(@refusals(from) + needed, @refusals(Cutoff.at(:exempt)))
-}
-
-// Whether a move refuses enough of the arrivals, and no shorter move does.
-internal spec fn Histogram.is_nearest_to_shed(self, needed: Int, from: Cutoff, to: Cutoff) -> Bool {
-  goal = @refusal_goal(needed, from)
-  to.position >= from.position and @refusals(to) >= goal and every nearer: Cutoff {
-    if from.position <= nearer.position < to.position { @refusals(nearer) < goal }
-  }
-}
-
-// Raises a cutoff until it refuses `needed` more of the arrivals, or all that aren't exempt.
-internal fn Histogram.tighten(self, cutoff: Cutoff, needed: Size) -> Cutoff {
-  claim @is_nearest_to_shed(needed, from: cutoff, to: result)
-
-  spec goal = @refusal_goal(needed, cutoff)
-  sheddable = @refused_by(Cutoff.at(:exempt)) - @refused_by(cutoff)
-  var position = cutoff.position, left: Int = min(needed, sheddable)
-  while left > 0 {
-    invariant left == goal - @refusals(Cutoff { position })
-
-    left -= @counts[position]
-    position += 1
-  }
-
-  Cutoff { position }
-}
-
 // The arrivals from one position up to another.
 fn Histogram.count_between(self, from: Position, to: Position) -> Size {
   claim terminates
@@ -190,161 +159,4 @@ fn Histogram.count_between(self, from: Position, to: Position) -> Size {
   }
 
   count
-}
-
-// The mean size of the groups that a cutoff has in, of the importance that's next in line, or 0 if
-// it has none in yet. It's unknown if that importance is silent, since its callers may still be
-// refusing early by an older cutoff.
-fn Histogram.mean_admitted_size(self, cutoff: Cutoff) -> Size? {
-  groups_out = cutoff.position % group_count
-  if groups_out == 0 { return 0 }
-  first = cutoff.position - groups_out
-  if @count_between(first, first + group_count) == 0 { return none }
-  @count_between(cutoff.position, first + group_count) / (group_count - groups_out)
-}
-
-// How many requests to expect from a refused group, if it's let in.
-//
-// Once callers refuse work early, the groups below the cutoff look empty, so each is taken to be at
-// least as large as when it was last admitted. That's out of date if the rush is over, so for the
-// nearest groups it's cut to the size of those that are in. They're of the importance that's next
-// in line, and one more than it already has in, so a wrong guess only about doubles its load.
-fn Histogram.expected_at(self, position: Position, cutoff: Cutoff) -> Size {
-  claim @count_at(position) <= result <= max(@count_at(position), @last_size_at(position))
-
-  // Early refusal can't hide the size of an importance below the one that's next in line.
-  claim if position / group_count < (cutoff.position - 1) / group_count {
-    result >= @last_size_at(position)
-  }
-
-  // Nor that of one that's partly in, if it's silent or its admitted groups are no smaller.
-  spec first = cutoff.position - cutoff.position % group_count
-  spec end = first + group_count
-
-  claim if first <= position < cutoff.position {
-    spec below_end = @refusals(Cutoff { position: end })
-    spec is_silent = below_end == @refusals(Cutoff { position: first })
-    spec admitted = below_end - @refusals(cutoff)
-    if is_silent or admitted >= (end - cutoff.position) * @last_size_at(position) {
-      result >= @last_size_at(position)
-    }
-  }
-
-  top = cutoff.position.round_up(group_count)
-  groups_in = top - cutoff.position
-  is_near = position >= top - group_count and cutoff.position - position <= groups_in + 1
-  var size = @last_size_at(position)
-  if is_near and @mean_admitted_size(cutoff) is some(mean) { size = min(size, mean) }
-  max(@count_at(position), size)
-}
-
-// How many more requests to expect after a move.
-spec fn Histogram.newcomers(self, from: Cutoff, to: Cutoff) -> Int {
-  claim result >= 0 and result >= @refusals(from) - @refusals(to)
-  decreases from.position - to.position
-
-  if to.position >= from.position { return 0 }
-  @expected_at(to.position, from) + @newcomers(from, Cutoff { position: to.position + 1 })
-}
-
-proof fn Histogram.longer_moves_let_in_more(self, from: Cutoff, to: Cutoff, further: Cutoff) {
-  claim if further.position <= to.position { @newcomers(from, further) >= @newcomers(from, to) }
-  decreases to.position - further.position
-
-  if further.position < to.position {
-    @longer_moves_let_in_more(from, to, Cutoff { position: further.position + 1 })
-  }
-}
-
-// Whether a move lets in at most `stride` groups, and either just one or at most `room` requests.
-internal spec fn Histogram.is_within_limits(
-  self,
-  room: Int,
-  stride: Int,
-  from: Cutoff,
-  to: Cutoff,
-) -> Bool {
-  groups = @groups_refused(from) - @groups_refused(to)
-  groups <= stride and (groups <= 1 or @newcomers(from, to) <= room)
-}
-
-// Whether a move loosens within those limits and not past `floor`, and no longer move does.
-internal spec fn Histogram.is_furthest_within_limits(
-  self,
-  room: Int,
-  stride: Int,
-  from: Cutoff,
-  to: Cutoff,
-  floor: Cutoff,
-) -> Bool {
-  floor.position <= to.position <= from.position
-    and @is_within_limits(room, stride, from, to)
-    and every further: Cutoff {
-      if floor.position <= further.position < to.position {
-        not @is_within_limits(room, stride, from, to: further)
-      }
-    }
-}
-
-// Whether the `stride` groups below a cutoff are expected to send at most `room` requests.
-internal spec fn Histogram.has_room_for_stride(self, room: Int, stride: Int, from: Cutoff) -> Bool {
-  every to: Cutoff {
-    if to.position <= from.position and @groups_refused(from) - @groups_refused(to) <= stride {
-      @newcomers(from, to) <= room
-    }
-  }
-}
-
-// Lowers a cutoff by at least one group and at most `stride`. Past the first group, it stops before
-// it would expect more than `room` new requests. It never goes past `floor`, even for one group.
-//
-// The stride limits the harm of expecting too few. Importances that have never arrived don't use it
-// up, so gaps in the caller's numbering don't slow the recovery.
-internal fn Histogram.loosen(
-  self,
-  cutoff: Cutoff,
-  room: Size,
-  stride: Stride,
-  floor: Cutoff = Cutoff.open(),
-) -> Cutoff {
-  require floor.position <= cutoff.position
-
-  claim result.position < cutoff.position or result == floor
-  claim @is_furthest_within_limits(room, stride, from: cutoff, to: result, floor: floor)
-
-  // It doesn't stop among the unused importances at the bottom, or short of a stride that fits.
-  spec opened = @groups_refused(cutoff) - @groups_refused(result)
-
-  claim result == floor or (@groups_refused(result) > 0 and opened >= 1)
-  claim if @has_room_for_stride(room, stride, from: cutoff) { result == floor or opened == stride }
-
-  var position = cutoff.position, groups_opened = 0, room_left: Int = room
-  while position > floor.position {
-    invariant groups_opened == @groups_refused(cutoff) - @groups_refused(Cutoff { position })
-    invariant room - room_left == @newcomers(cutoff, Cutoff { position })
-    invariant groups_opened <= stride and (groups_opened <= 1 or room_left >= 0)
-    invariant groups_opened > 0 or room_left == room
-
-    next = position - 1
-    if @is_in_use[next / group_count] {
-      if groups_opened == stride { break }
-      expected = @expected_at(next, cutoff)
-      if groups_opened > 0 and expected > room_left {
-        prove every further: Cutoff {
-          if further.position <= next { @newcomers(cutoff, further) > room }
-        } by {
-          @longer_moves_let_in_more(cutoff, Cutoff { position: next }, further)
-        }
-
-        break
-      }
-
-      room_left -= expected
-      groups_opened += 1
-    }
-
-    position = next
-  }
-
-  Cutoff { position }
 }
