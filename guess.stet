@@ -2,24 +2,60 @@
 
 part of histogram
 
-// The mean size of the groups that a cutoff has in, of the importance that's next in line, or 0 if
-// it has none in yet. It's unknown if that importance is silent, since its callers may still be
-// refusing early by an older cutoff.
-fn Histogram.mean_admitted_size(self, cutoff: Cutoff) -> Size? {
-  groups_out = cutoff.position % group_count
-  if groups_out == 0 { return 0 }
-  first = cutoff.position - groups_out
-  if @count_between(first, first + group_count) == 0 { return none }
-  @count_between(cutoff.position, first + group_count) / (group_count - groups_out)
+// What this interval shows of the importance that's next in line, which is that of the highest
+// refused group.
+type Evidence =
+  // None of its groups is in yet.
+  | all_refused
+
+  // It's partly in, and sent nothing.
+  | silent
+
+  // It's partly in and sending, and this is the mean size of the groups that are in.
+  | sending(Size)
+
+// What's needed to guess the sizes of the groups that one cutoff refuses.
+type Outlook {
+  cutoff: Cutoff,
+  evidence: Evidence,
+
+  // The evidence applies to this many groups below the cutoff. They're of that importance, and one
+  // more than it already has in, so a wrong guess only about doubles its load.
+  near_groups: Size,
+}
+
+fn Histogram.outlook(self, cutoff: Cutoff) -> Outlook {
+  claim terminates
+  claim never panics
+  claim result.cutoff == cutoff
+
+  // The open cutoff has nobody in line.
+  if cutoff.position == 0 { return Outlook { cutoff, evidence: :silent, near_groups: 0 } }
+
+  first = (cutoff.position - 1) / group_count * group_count
+  end = first + group_count
+  groups_in = end - cutoff.position
+  evidence: Evidence = if groups_in == 0 {
+    :all_refused
+  } else if @count_between(first, end) == 0 {
+    :silent
+  } else {
+    :sending(@count_between(cutoff.position, end) / groups_in)
+  }
+
+  Outlook { cutoff, evidence, near_groups: min(groups_in + 1, cutoff.position - first) }
 }
 
 // How many requests to expect from a refused group, if it's let in.
 //
 // Once callers refuse work early, the groups below the cutoff look empty, so each is taken to be at
-// least as large as when it was last admitted. That's out of date if the rush is over, so for the
-// nearest groups it's cut to the size of those that are in. They're of the importance that's next
-// in line, and one more than it already has in, so a wrong guess only about doubles its load.
-fn Histogram.expected_at(self, position: Position, cutoff: Cutoff) -> Size {
+// least as large as when it was last admitted. That's out of date if the rush is over, so it may be
+// cut for the near groups.
+fn Histogram.expected_at(self, position: Position, outlook: Outlook) -> Size {
+  proved require outlook == @outlook(outlook.cutoff)
+
+  spec cutoff = outlook.cutoff
+
   claim @count_at(position) <= result <= max(@count_at(position), @last_size_at(position))
 
   // Early refusal can't hide the size of an importance below the one that's next in line.
@@ -40,12 +76,22 @@ fn Histogram.expected_at(self, position: Position, cutoff: Cutoff) -> Size {
     }
   }
 
-  top = cutoff.position.round_up(group_count)
-  groups_in = top - cutoff.position
-  is_near = position >= top - group_count and cutoff.position - position <= groups_in + 1
-  var size = @last_size_at(position)
-  if is_near and @mean_admitted_size(cutoff) is some(mean) { size = min(size, mean) }
+  last_size = @last_size_at(position)
+  is_near = outlook.cutoff.position - position <= outlook.near_groups
+  size = if is_near { outlook.evidence.revise(last_size) } else { last_size }
   max(@count_at(position), size)
+}
+
+// What a near group's last size counts for.
+fn Evidence.revise(self, last_size: Size) -> Size {
+  match self {
+    // Its first group is let in as a trial, however large it was.
+    :all_refused => 0
+
+    // Silence doesn't show that it has shrunk. Its callers may be refusing early by an old cutoff.
+    :silent => last_size
+    :sending(mean_size) => min(last_size, mean_size)
+  }
 }
 
 // How many more requests to expect after a move.
@@ -54,7 +100,7 @@ spec fn Histogram.newcomers(self, from: Cutoff, to: Cutoff) -> Int {
   decreases from.position - to.position
 
   if to.position >= from.position { return 0 }
-  @expected_at(to.position, from) + @newcomers(from, Cutoff { position: to.position + 1 })
+  @expected_at(to.position, @outlook(from)) + @newcomers(from, Cutoff { position: to.position + 1 })
 }
 
 proof fn Histogram.longer_moves_let_in_more(self, from: Cutoff, to: Cutoff, further: Cutoff) {

@@ -96,6 +96,10 @@ internal fn Histogram.loosen(
   claim result == floor or (@groups_refused(result) > 0 and opened >= 1)
   claim if @has_room_for_stride(room, stride, from: cutoff) { result == floor or opened == stride }
 
+  // The outlook takes a pass over an importance, which would be wasted here.
+  if cutoff == floor { return cutoff }
+
+  outlook = @outlook(cutoff)
   var position = cutoff.position, groups_opened = 0, room_left: Int = room
   while position > floor.position {
     invariant groups_opened == @groups_refused(cutoff) - @groups_refused(Cutoff { position })
@@ -106,7 +110,7 @@ internal fn Histogram.loosen(
     next = position - 1
     if @is_in_use[next / group_count] {
       if groups_opened == stride { break }
-      expected = @expected_at(next, cutoff)
+      expected = @expected_at(next, outlook)
       if groups_opened > 0 and expected > room_left {
         prove every further: Cutoff {
           if further.position <= next { @newcomers(cutoff, further) > room }
