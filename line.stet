@@ -2,10 +2,18 @@
 // quickly. One that leaves is removed from both orders, and leaves nothing behind.
 
 import sorted { SortedMap }
-import ./rank { Rank }
+import ./rank { Position, Rank }
 
 // Requests are numbered as they join, since several can join at the same time.
 type Ticket = Size
+
+// These keys sort by rank, and put the newest first among equal ranks.
+type DropKey = (Position, NegatedTicket)
+type NegatedTicket = Int where -(1 << 56) <= it <= 0
+
+fn drop_key(rank: Rank, ticket: Ticket) -> DropKey { (rank.position(), -ticket) }
+
+fn ticket_of(key: DropKey) -> Ticket { -key.1 }
 
 internal data Waiting<Request: Owned> { request: Request, rank: Rank, since: MonotonicTime }
 
@@ -20,7 +28,7 @@ internal type Line<Request: Owned> {
   exempt: SortedMap<Ticket, Waiting<Request>> = SortedMap.new(),
 
   // The `drop_key` of each ordinary request.
-  drop_order: SortedMap<(Int, Int), ()> = SortedMap.new(),
+  drop_order: SortedMap<DropKey, ()> = SortedMap.new(),
   next_ticket: Ticket = 0,
 }
   claim @ordinary.is_valid() and @exempt.is_valid() and @drop_order.is_valid()
@@ -44,8 +52,8 @@ internal type Line<Request: Owned> {
     @drop_order.has(drop_key(entry.value.rank, entry.key))
   }
   claim every entry in @drop_order.entries() {
-    0 <= -entry.key.1 < @next_ticket
-      and @ordinary.get(-entry.key.1) is some(waiting)
+    ticket_of(entry.key) < @next_ticket
+      and @ordinary.get(ticket_of(entry.key)) is some(waiting)
       and waiting.rank.position() == entry.key.0
   }
 
@@ -103,9 +111,6 @@ internal spec fn Line.has_none_late(self, longest_wait: Duration, now: Monotonic
     }
   }
 }
-
-// These keys sort by rank, and put the newest first among equal ranks.
-fn drop_key(rank: Rank, ticket: Ticket) -> (Int, Int) { (rank.position(), -ticket) }
 
 internal fn Line.new() -> Line<Request> { Line {} }
 
@@ -165,21 +170,28 @@ internal fn Line.pop_late(
   @remove_ordinary(first.key)
 }
 
-// Removes the newest of the lowest-ranked requests, unless they're all exempt.
-internal fn Line.pop_lowest(edit self) -> Waiting<Request>? {
-  claim @is_rest_of(old self, gone: result)
-  claim if result is some(gone) { gone.rank is not :exempt }
-  claim every kept: Waiting<Request> {
-    if @has(kept) {
-      if result is some(gone) { not kept.rank.is_below(gone.rank) } else { kept.rank is :exempt }
-    }
+// Who goes when the line is too long: the newest of the lowest-ranked requests, unless they're all
+// exempt.
+fn Line.next_to_drop(self) -> Ticket? {
+  claim if result is some(ticket) {
+    @ordinary.get(ticket) is some(next) and @may_drop(next.rank)
+  } else {
+    @is_all_exempt()
   }
 
   lowest = try @drop_order.first()
-  @remove_ordinary(-lowest.key.1)
+  ticket_of(lowest.key)
 }
 
-// Removes the requests that `pop_lowest` would, until no more than `limit` are left or they're all
+// Removes the request that's next to drop.
+internal fn Line.pop_lowest(edit self) -> Waiting<Request>? {
+  claim @is_rest_of(old self, gone: result)
+  claim if result is some(gone) { @may_drop(gone.rank) } else { @is_all_exempt() }
+
+  @remove_ordinary(try @next_to_drop())
+}
+
+// Removes the request that's next to drop, until no more than `limit` are left or they're all
 // exempt. Returns them newest first.
 internal fn Line.pop_excess(edit self, limit: Int) -> List<Waiting<Request>> {
   claim terminates
@@ -194,7 +206,7 @@ internal fn Line.pop_excess(edit self, limit: Int) -> List<Waiting<Request>> {
   claim every gone in result { @may_drop(gone.rank) }
 
   var excess = List<(Ticket, Waiting<Request>)>()
-  while @size() > limit and @drop_order.first() is some(lowest) {
+  while @size() > limit and @next_to_drop() is some(ticket) {
     invariant @is_part_of(old self) and @size() + excess.size == (old self).size()
     invariant every offer: Offer<Request> {
       @count_offers(offer) + excess.count(gone => identical(gone.1.offer(), offer))
@@ -205,11 +217,12 @@ internal fn Line.pop_excess(edit self, limit: Int) -> List<Waiting<Request>> {
     invariant every gone in excess { @may_drop(gone.1.rank) }
     decreases @size()
 
-    ticket = -lowest.key.1
     excess.push((ticket, @remove_ordinary(ticket)))
   }
 
   excess.sort_by_int(((ticket, _)) => -ticket)
+
+  // This moves each request. `map` would copy them, and a request may be large or unique.
   var newest_first = List<Waiting<Request>>()
   spec sorted = excess
   for at, (_, waiting) in take excess {

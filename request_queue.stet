@@ -129,11 +129,7 @@ pub fn RequestQueue.offer(
 
   // Nobody is dropped to make room while there is room, or while a lower-ranked request is kept.
   claim every away in result {
-    if away.reason is :full {
-      @size() >= @limit and every kept: Waiting<Request> {
-        if @line.has(kept) { not kept.rank.is_below(away.rank) }
-      }
-    }
+    if away.reason is :full { @size() >= @limit and @line.may_drop(away.rank) }
   }
 
   var turned_away = @advance_to(now)
