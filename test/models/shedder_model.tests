@@ -1,5 +1,5 @@
-// Compares a shedder with a plain model of SPEC.md and NOTES.md, over long drawn runs of calls. The
-// model keeps lists where the shedder keeps totals, and shares no code with it.
+// Compares a shedder with a plain model of the rules in README.md, over long drawn runs of calls.
+// The model keeps lists where the shedder keeps totals, and shares no code with it.
 
 import random
 import shedder { Cutoff, Rank, Settings, Shedder, Traffic }

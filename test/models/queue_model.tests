@@ -1,10 +1,10 @@
 // Compares a queue with a plain list that's searched from end to end, over long drawn runs of
-// calls. The list reports to a plain shedder, which tests/model.tests checks. This file is beside
-// the package's own since one of those reports is internal.
+// calls. The list reports to a plain shedder, which shedder_model.tests checks. One of those
+// reports is internal, so the package is imported by its path.
 
 import random
-import ./request_queue { Reason, RequestQueue, TurnedAway }
-import ./shedder { Rank, Settings, Shedder, Traffic }
+import /request_queue { Reason, RequestQueue, TurnedAway }
+import /shedder { Rank, Settings, Shedder, Traffic }
 
 // A rank as (importance, group), which tuples put in the right order.
 type Place = (Int, Int)
