@@ -1,7 +1,6 @@
 import cores
 import ./shedder { Load }
-
-fn at(importance: u8, group: u8) -> Rank { :ordinary(importance, group) }
+import /test/helpers { at }
 
 // Time stands still in a test that doesn't wait.
 fn after(elapsed: Duration) -> MonotonicTime { Clock.monotonic() + elapsed }

@@ -1,8 +1,7 @@
 // Steps a shedder through intervals in which only the drops show that anything is wrong.
 
 import shedder { Delay, Rank, Settings, Shedder }
-
-fn at(importance: u8, group: u8) -> Rank { :ordinary(importance, group) }
+import /test/helpers { at }
 
 // Each step returns the lowest rank that's admitted after it.
 type Scene {

@@ -1,8 +1,7 @@
 // Steps a shedder through the intervals in which a hot group is held, tried again and forgotten.
 
 import shedder { Cutoff, Delay, Rank, Shedder }
-
-fn at(importance: u8, group: u8) -> Rank { :ordinary(importance, group) }
+import /test/helpers { at }
 
 // Each step returns the lowest rank that's admitted after it.
 type Scene {

@@ -4,18 +4,12 @@
 
 import random
 import /request_queue { Reason, RequestQueue, TurnedAway }
-import /shedder { Rank, Settings, Shedder, Traffic }
+import /shedder { Settings, Shedder, Traffic }
+import /test/helpers { pick }
+import ./model_rank { Place, exempt, rank_of }
 
-// A rank as (importance, group), which tuples put in the right order.
-type Place = (Int, Int)
-
-const exempt: Place = (256, 0)
 const places: List<Place> = [(0, 0), (0, 1), (0, 255), (1, 0), (255, 255), exempt]
 const limits: List<Int> = [1, 2, 5, 40]
-
-fn rank_of(place: Place) -> Rank {
-  if place == exempt { :exempt } else { :ordinary(u8(place.0), u8(place.1)) }
-}
 
 // The model's times are in microseconds.
 type Job { id: Int, place: Place, offered_at: Int }
@@ -103,8 +97,6 @@ fn Model.set_limit(edit self, limit: Int, now: Int) -> List<TurnedAway<Int>> {
 
   turned_away
 }
-
-fn pick<T: Copy>(edit rng: random.Rng, choices: [T]) -> T { choices[rng.below(choices.size)] }
 
 test "a queue agrees with a plain list through 1,000 calls" (seed: u64) {
   var rng = random.new(seed)

@@ -2,20 +2,14 @@
 // The model keeps lists where the shedder keeps totals, and shares no code with it.
 
 import random
-import shedder { Cutoff, Rank, Settings, Shedder, Traffic }
-
-// A rank as (importance, group), which tuples put in the right order.
-type Place = (Int, Int)
+import shedder { Cutoff, Settings, Shedder, Traffic }
+import /test/helpers { pick }
+import ./model_rank { Place, exempt, rank_of }
 
 const lowest: Place = (0, 0)
-const exempt: Place = (256, 0)
 
 fn just_above(place: Place) -> Place {
   if place.1 == 255 { (place.0 + 1, 0) } else { (place.0, place.1 + 1) }
-}
-
-fn rank_of(place: Place) -> Rank {
-  if place == exempt { :exempt } else { :ordinary(u8(place.0), u8(place.1)) }
 }
 
 type Model {
@@ -200,8 +194,6 @@ fn Run.new(seed: u64) -> Run {
   importances = rng.sample([0, 1, 2, 100, 254, 255], rng.between(1, 4))
   Run { gate: Shedder.new(settings), model: Model { settings }, importances, rng }
 }
-
-fn pick<T: Copy>(edit rng: random.Rng, choices: [T]) -> T { choices[rng.below(choices.size)] }
 
 // Requests gather around the cutoff and in the end groups, where the ties and the edges are.
 fn Run.draw_place(edit self) -> Place {

@@ -3,6 +3,7 @@
 import random
 import request_queue { RequestQueue }
 import shedder { Rank, Settings, Shedder }
+import /test/helpers { draw_rank }
 
 // Either kind of queue. Each call returns how many requests it turned away.
 trait Queue {
@@ -60,10 +61,6 @@ data Plan {
   upset_from: Int = 60,
   upset_until: Int = 64,
   length: Int = 600,
-}
-
-fn draw_rank(edit rng: random.Rng, importance: u8) -> Rank {
-  :ordinary(importance, u8(rng.below(256)))
 }
 
 // Returns how many requests were turned away in each second.

@@ -2,6 +2,7 @@
 
 import random
 import request_queue { RequestQueue }
+import /test/helpers { draw_rank }
 
 // A queue and its workers. A request is just how long it takes, and its importance.
 type Pool { queue: RequestQueue<(Duration, u8)>, busy_until: List<MonotonicTime> }
@@ -34,11 +35,11 @@ fn percent_turned_away(take pools: List<Pool>, seed: u64) -> Int {
   for ms in 0..600_000 {
     now = Clock.monotonic() + 1ms * ms
     if ms % 2 == 0 {
-      _ = pools[0].queue.offer((10ms, 1), :ordinary(1, u8(rng.below(256))), now)
+      _ = pools[0].queue.offer((10ms, 1), draw_rank(edit rng, 1), now)
     }
 
     if ms * 15 % 1000 < 15 {
-      _ = pools[pools.size - 1].queue.offer((1s, 0), :ordinary(0, u8(rng.below(256))), now)
+      _ = pools[pools.size - 1].queue.offer((1s, 0), draw_rank(edit rng, 0), now)
     }
 
     for edit pool in pools {

@@ -4,7 +4,8 @@
 import downstreams { Downstreams }
 import random
 import request_queue { RequestQueue, TurnedAway }
-import shedder { Period, Rank }
+import shedder { Period }
+import /test/helpers { draw_rank }
 
 // A caller is known by the importance of its requests, which is also the value that's queued.
 const unimportant = 0
@@ -40,7 +41,7 @@ fn Run.turn_away(edit self, turned_away: [TurnedAway<Int>]) {
 }
 
 fn Run.send(edit self, caller: Int) {
-  rank: Rank = :ordinary(u8(caller), u8(@rng.below(256)))
+  rank = draw_rank(edit @rng, u8(caller))
   if @heard[caller].cutoff_of("service", @now).admits(rank) {
     @turn_away(@queue.offer(caller, rank, @now))
   } else {

@@ -3,6 +3,7 @@
 import random
 import request_queue { RequestQueue }
 import shedder { Cutoff, Groups, Rank, Shedder, Traffic }
+import /test/helpers { draw_rank }
 
 const tick = 10ms
 const ticks_per_second = 100
@@ -49,15 +50,15 @@ fn Service.draw_rank(edit self) -> Rank {
       importance: u8 = if @rng.below(10) == 0 { 200 } else { 10 }
       @groups.rank(importance, "user {@rng.below(5000)}", @now)
     }
-    :hot_group => :ordinary(10, if @rng.below(100) < 60 { 200 } else { u8(@rng.below(256)) })
+    :hot_group => if @rng.below(100) < 60 { :ordinary(10, 200) } else { draw_rank(edit @rng, 10) }
     :hot_lowest_group => match @rng.below(21) {
       0..=11 => :ordinary(10, 0)
-      12 | 13 => :ordinary(10, u8(@rng.below(256)))
-      else => :ordinary(200, u8(@rng.below(256)))
+      12 | 13 => draw_rank(edit @rng, 10)
+      else => draw_rank(edit @rng, 200)
     }
     :mix(weights) => {
       importance = @rng.weighted(weights) else panic("a mix has some weight")
-      :ordinary(u8(importance), u8(@rng.below(256)))
+      draw_rank(edit @rng, u8(importance))
     }
     :runaway(runaway) => runaway.draw_rank(edit @rng)
   }

@@ -2,7 +2,8 @@
 
 import random
 import request_queue { RequestQueue }
-import shedder { Rank, Shedder }
+import shedder { Shedder }
+import /test/helpers { draw_rank }
 
 const tick = 10ms
 const ticks_per_second = 100
@@ -25,8 +26,6 @@ data Plan {
 
 data Counts { arrived: Int = 0, admitted: Int = 0, started: Int = 0, dropped: Int = 0 }
 
-fn draw_rank(edit rng: random.Rng) -> Rank { :ordinary(0, u8(rng.below(256))) }
-
 // Runs for `seconds` to settle, and then counts for as many again.
 fn Plan.measure(self, seconds: Int, seed: u64 = 1) -> Counts {
   var queue = RequestQueue<()>.new(@limit, longest_wait: 1s)
@@ -34,12 +33,12 @@ fn Plan.measure(self, seconds: Int, seed: u64 = 1) -> Counts {
   for second in 0..2 * seconds {
     for at in second * ticks_per_second..(second + 1) * ticks_per_second {
       if at % @ticks_per_burst == 0 {
-        rank = draw_rank(edit rng)
+        rank = draw_rank(edit rng, 0)
         for _ in 0..@burst { _ = queue.offer((), rank, now) }
       }
 
       for _ in 0..@steady + if second < 10 { @rush } else { 0 } {
-        _ = queue.offer((), draw_rank(edit rng), now)
+        _ = queue.offer((), draw_rank(edit rng, 0), now)
       }
 
       for _ in 0..if @checks_size { min(queue.size(), 10) } else { 10 } { _ = queue.take(now) }
@@ -120,7 +119,7 @@ test "a plain shedder takes such bursts for an overload, unless its queue holds 
   var gate = Shedder.new(), rng = random.new(1), started = 0
   for second in 0..600 {
     for _ in 0..10 {
-      rank = draw_rank(edit rng)
+      rank = draw_rank(edit rng, 0)
       for place in 0..30 {
         if not gate.admit(rank) { continue }
         if place < limit { gate.report_delay(tick * (place / 10)) } else { gate.report_drop() }
