@@ -2,29 +2,14 @@
 
 import shedder { Delay, Rank, Settings, Shedder }
 import /test/helpers { at }
+import ./scenes { Scene }
 
-// Each step returns the lowest rank that's admitted after it.
-type Scene {
-  gate: Shedder = Shedder.new(),
-  arrivals: List<(Rank, Size)> = List.filled_by(20, group => (at(0, u8(group)), 100)),
-  delay: Delay = 5ms,
-}
+const arrivals: List<(Rank, Size)> = List.filled_by(20, group => (at(0, u8(group)), 100))
 
-fn Scene.interval(edit self, started: Size, dropped: Size) -> Rank {
-  for (rank, count) in @arrivals {
-    for _ in 0..count { _ = @gate.admit(rank) }
-  }
-
-  for _ in 0..started { @gate.report_delay(@delay) }
-  for _ in 0..dropped { @gate.report_drop() }
-  _ = @gate.end_interval()
-  @gate.cutoff().lowest_admitted()
-}
-
-fn Scene.spill(edit self) -> Rank { @interval(started: 1000, dropped: 1000) }
+fn Scene.spill(edit self, delay: Delay = 5ms) -> Rank { @interval(1000, delay, dropped: 1000) }
 
 fn after_two_spills() -> Scene {
-  var scene = Scene {}
+  var scene = Scene { arrivals }
   expect [scene.spill(), scene.spill()] == [at(0, 0), at(0, 10)]
   scene
 }
@@ -32,7 +17,7 @@ fn after_two_spills() -> Scene {
 test "after two spills, drops within the tolerance loosen, and one more tightens" {
   var scene = after_two_spills()
   (started, dropped, group) = each((980, 20, 9), (979, 21, 11))
-  expect scene.interval(started, dropped) == at(0, u8(group))
+  expect scene.interval(started, 5ms, dropped) == at(0, u8(group))
 }
 
 test "drops keep an otherwise silent interval from loosening" {
@@ -42,7 +27,7 @@ test "drops keep an otherwise silent interval from loosening" {
 }
 
 test "spills that alternate with calm intervals shed nobody" {
-  var scene = Scene {}
+  var scene = Scene { arrivals }
   for _ in 0..5 {
     expect scene.spill() == at(0, 0)
     expect scene.interval(started: 2000, dropped: 0) == at(0, 0)
@@ -50,51 +35,50 @@ test "spills that alternate with calm intervals shed nobody" {
 }
 
 test "a stall between two spills doesn't part them" {
-  var scene = Scene {}
+  var scene = Scene { arrivals }
   _ = scene.spill()
   _ = scene.interval(started: 0, dropped: 0)
   expect scene.spill() == at(0, 10)
 }
 
 test "a stall with no drops doesn't count as a first spill" {
-  var scene = Scene {}
+  var scene = Scene { arrivals }
   _ = scene.interval(started: 0, dropped: 0)
   expect scene.spill() == at(0, 0)
 }
 
 test "drops shed nobody until something starts" {
-  var scene = Scene {}
+  var scene = Scene { arrivals }
   for _ in 0..3 { expect scene.interval(started: 0, dropped: 2000) == at(0, 0) }
   expect scene.spill() == at(0, 10)
 }
 
 test "drops of exactly the tolerance are tolerated" {
   (tolerance_percent, group) = each((50, 0), (49, 10))
-  var scene = Scene { gate: Shedder.new(Settings { tolerance_percent }) }
+  var scene = Scene { arrivals, gate: Shedder.new(Settings { tolerance_percent }) }
   _ = scene.spill()
   expect scene.spill() == at(0, u8(group))
 }
 
 test "a first spill is an overload if its delay is above the target" {
-  var scene = Scene { delay: 21ms }
-  expect scene.spill() == at(0, 10)
+  var scene = Scene { arrivals }
+  expect scene.spill(delay: 21ms) == at(0, 10)
 }
 
 test "a first spill is an overload if it follows one" {
-  var scene = Scene { delay: 21ms }
-  expect scene.interval(started: 1800, dropped: 0) == at(0, 2)
-  scene.delay = 5ms
+  var scene = Scene { arrivals }
+  expect scene.interval(started: 1800, delay: 21ms) == at(0, 2)
   expect scene.spill() == at(0, 10)
 }
 
 test "a group that spills the queue as soon as it's let back in is held" {
-  var scene = Scene { arrivals: [(at(1, 0), 800), (at(0, 2), 100), (at(0, 0), 1200)], delay: 0s }
+  var scene = Scene { arrivals: [(at(1, 0), 800), (at(0, 2), 100), (at(0, 0), 1200)] }
   spill = (1000, 1100)
   quiet = (900, 0)
   steps = [(spill, 0), (spill, 1), (quiet, 0), (spill, 0), (spill, 1)]
     + List.filled(8, (quiet, 1))
     + [(quiet, 0)]
   for ((started, dropped), group) in steps {
-    expect scene.interval(started, dropped) == at(0, u8(group))
+    expect scene.interval(started, 0s, dropped) == at(0, u8(group))
   }
 }
