@@ -1,47 +1,9 @@
 // Sends bursts to a service that has room for them, to see that they don't pass for an overload.
 
 import random
-import request_queue { RequestQueue }
 import shedder { Rank, Settings, Shedder }
 import /test/helpers { draw_rank }
-
-// Either kind of queue. Each call returns how many requests it turned away.
-trait Queue {
-  arrive(edit self, rank: Rank, now: MonotonicTime) -> Int
-  start_one(edit self, now: MonotonicTime) -> Int
-  end_interval(edit self, now: MonotonicTime) -> Int
-}
-
-type PackageQueue { queue: RequestQueue<()> = RequestQueue.new(limit: 1000, longest_wait: 1s) }
-
-PackageQueue is Queue {
-  fn arrive(edit self, rank: Rank, now: MonotonicTime) -> Int { @queue.offer((), rank, now).size }
-
-  fn start_one(edit self, now: MonotonicTime) -> Int { @queue.take(now).1.size }
-
-  fn end_interval(edit self, now: MonotonicTime) -> Int { @queue.end_interval(now).1.size }
-}
-
-// A plain shedder, in front of a queue with no limit.
-type OwnQueue { gate: Shedder = Shedder.new(), waiting: Deque<MonotonicTime> = Deque() }
-
-OwnQueue is Queue {
-  fn arrive(edit self, rank: Rank, now: MonotonicTime) -> Int {
-    if not @gate.admit(rank) { return 1 }
-    @waiting.push_back(now)
-    0
-  }
-
-  fn start_one(edit self, now: MonotonicTime) -> Int {
-    if @waiting.pop_front() is some(since) { @gate.report_delay(now - since) }
-    0
-  }
-
-  fn end_interval(edit self, _now: MonotonicTime) -> Int {
-    _ = @gate.end_interval()
-    0
-  }
-}
+import ./queues { OwnQueue, PackageQueue, Queue }
 
 // In a slow spell, a request starts only at every tenth step. In a rush, two more arrive at each.
 type Upset = slow_spell | rush
@@ -70,29 +32,33 @@ fn Plan.run<Q: Queue>(self, take queue: Q, seed: u64 = 1) -> List<Int> {
     is_upset = @upset_from <= second < @upset_until
     var away = 0
     for step in second * @steps_per_second..(second + 1) * @steps_per_second {
-      if step % @steps_per_user == 0 { away += queue.arrive(draw_rank(edit rng, 0), now) }
+      if step % @steps_per_user == 0 { away += queue.offer(draw_rank(edit rng, 0), now).size }
       if step % @steps_per_batch == @batch_at_step {
         for _ in 0..@batch {
-          away += queue.arrive(if @is_batch_exempt { :exempt } else { draw_rank(edit rng, 2) }, now)
+          rank: Rank = if @is_batch_exempt { :exempt } else { draw_rank(edit rng, 2) }
+          away += queue.offer(rank, now).size
         }
       }
 
       if is_upset and @upset is :rush {
-        for _ in 0..2 { away += queue.arrive(draw_rank(edit rng, 1), now) }
+        for _ in 0..2 { away += queue.offer(draw_rank(edit rng, 1), now).size }
       }
 
-      if not (is_upset and @upset is :slow_spell) or step % 10 == 0 { away += queue.start_one(now) }
+      if not (is_upset and @upset is :slow_spell) or step % 10 == 0 {
+        away += queue.take_oldest(now).1.size
+      }
+
       now += 1s / @steps_per_second
     }
 
-    turned_away.push(away + queue.end_interval(now))
+    turned_away.push(away + queue.end_interval(now).1.size)
   }
 
   turned_away
 }
 
 fn Plan.run_either(self, has_own_queue: Bool, seed: u64 = 1) -> List<Int> {
-  if has_own_queue { @run(OwnQueue {}, seed) } else { @run(PackageQueue {}, seed) }
+  if has_own_queue { @run(OwnQueue {}, seed) } else { @run(PackageQueue(limit: 1000), seed) }
 }
 
 test "everyone gets back in after four slow seconds, though a batch comes each second" {
@@ -154,7 +120,7 @@ test "the package's queue lets everyone back in however a short batch is timed" 
     steps_per_batch,
   }
 
-  expect plan.run(PackageQueue {}, seed)[300..].sum() == 0
+  expect plan.run(PackageQueue(limit: 1000), seed)[300..].sum() == 0
 }
 
 // README.md gives these as the limits of the rules.

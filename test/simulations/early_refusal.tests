@@ -3,17 +3,16 @@
 
 import downstreams { Downstreams }
 import random
-import request_queue { RequestQueue, TurnedAway }
 import shedder { Period }
 import /test/helpers { draw_rank }
+import ./queues { PackageQueue }
+import ./services { Service, takes_per_tick }
 
-// A caller is known by the importance of its requests, which is also the value that's queued.
+// A caller is known by the importance of its requests.
 const unimportant = 0
 const important = 1
 
-const tick = 10ms
-
-// At each tick the requests arrive in a drawn order, and then up to 10 are taken.
+// At each tick the requests arrive in a drawn order.
 data Plan {
   ticks_per_interval: Int,
   important_per_tick: Size,
@@ -21,52 +20,26 @@ data Plan {
   max_age: Period = Downstreams.new().max_age,
 }
 
-type Run {
-  plan: Plan,
-  rng: random.Rng,
-  queue: RequestQueue<Int> = RequestQueue.new(limit: 1000, longest_wait: 1s),
-  heard: List<Downstreams>,
-  now: MonotonicTime,
-  started: Int = 0,
-  important_turned_away: Int = 0,
-}
+// Returns how many requests started.
+fn Plan.run(
+  self,
+  edit service: Service<PackageQueue>,
+  edit rng: random.Rng,
+  intervals: Int,
+) -> Int {
+  var started = 0
+  for _ in 0..intervals {
+    var callers =
+      List.filled(@important_per_tick, important) + List.filled(@unimportant_per_tick, unimportant)
+    traffic = service.run_interval(@ticks_per_interval, _ => {
+      rng.shuffle(edit callers)
+      callers.map(caller => draw_rank(edit rng, u8(caller)))
+    })
 
-fn Run.respond(edit self, caller: Int) { @heard[caller].record("service", @queue.cutoff(), @now) }
-
-fn Run.turn_away(edit self, turned_away: [TurnedAway<Int>]) {
-  for away in turned_away {
-    @important_turned_away += Int(away.request == important)
-    @respond(away.request)
-  }
-}
-
-fn Run.send(edit self, caller: Int) {
-  rank = draw_rank(edit @rng, u8(caller))
-  if @heard[caller].cutoff_of("service", @now).admits(rank) {
-    @turn_away(@queue.offer(caller, rank, @now))
-  } else {
-    @important_turned_away += Int(caller == important)
-  }
-}
-
-fn Run.interval(edit self) {
-  var callers = List.filled(@plan.important_per_tick, important)
-    + List.filled(@plan.unimportant_per_tick, unimportant)
-  for _ in 0..@plan.ticks_per_interval {
-    @rng.shuffle(edit callers)
-    for caller in callers { @send(caller) }
-    for _ in 0..10 {
-      (taken, late) = @queue.take(@now)
-      @turn_away(late)
-      caller = taken else break
-      @started += 1
-      @respond(caller)
-    }
-
-    @now += tick
+    started += traffic.started
   }
 
-  @turn_away(@queue.end_interval(@now).1)
+  started
 }
 
 // These are in whole percent, rounded down.
@@ -75,15 +48,15 @@ data Outcome { important_turned_away: Int, busy: Int }
 // Runs `intervals` to settle, and then measures as many again.
 fn Plan.measure(self, intervals: Int, seed: u64) -> Outcome {
   heard = List.filled_by(2, _ => Downstreams.new(@max_age))
-  var run = Run { plan: self, rng: random.new(seed), heard, now: Clock.monotonic() }
-  for _ in 0..intervals { run.interval() }
-  run.started = 0
-  run.important_turned_away = 0
-  for _ in 0..intervals { run.interval() }
+  var service = Service { queue: PackageQueue(limit: 1000), callers: :keep_reports(heard) }
+  var rng = random.new(seed)
+  _ = @run(edit service, edit rng, intervals)
+  service.start_measuring()
+  started = @run(edit service, edit rng, intervals)
   ticks = intervals * @ticks_per_interval
   Outcome {
-    important_turned_away: 100 * run.important_turned_away / (ticks * @important_per_tick),
-    busy: 100 * run.started / (ticks * 10),
+    important_turned_away: 100 * service.turned_away[important] / (ticks * @important_per_tick),
+    busy: 100 * started / (ticks * 10),
   }
 }
 

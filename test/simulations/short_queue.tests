@@ -1,14 +1,12 @@
 // Overflows a short queue, to see that it tells bursts that it has time for from an overload.
 
 import random
-import request_queue { RequestQueue }
-import shedder { Shedder }
+import shedder { Rank, Shedder }
 import /test/helpers { draw_rank }
+import ./queues { PackageQueue }
+import ./services { Service, tick, ticks_per_second }
 
-const tick = 10ms
-const ticks_per_second = 100
-
-// At each tick the requests arrive, and then up to 10 are taken. An interval ends each second.
+// An interval ends each second.
 data Plan {
   limit: Int,
 
@@ -26,26 +24,22 @@ data Plan {
 
 data Counts { arrived: Int = 0, admitted: Int = 0, started: Int = 0, dropped: Int = 0 }
 
+fn Plan.draw_requests(self, edit rng: random.Rng, elapsed: Duration) -> List<Rank> {
+  var ranks = List<Rank>()
+  if elapsed.ms() % (tick * @ticks_per_burst).ms() == 0 {
+    ranks.grow_by(@burst, draw_rank(edit rng, 0))
+  }
+
+  for _ in 0..@steady + if elapsed < 10s { @rush } else { 0 } { ranks.push(draw_rank(edit rng, 0)) }
+  ranks
+}
+
 // Runs for `seconds` to settle, and then counts for as many again.
 fn Plan.measure(self, seconds: Int, seed: u64 = 1) -> Counts {
-  var queue = RequestQueue<()>.new(@limit, longest_wait: 1s)
-  var rng = random.new(seed), now = Clock.monotonic(), counts = Counts {}
+  var service = Service { queue: PackageQueue(@limit), checks_size: @checks_size }
+  var rng = random.new(seed), counts = Counts {}
   for second in 0..2 * seconds {
-    for at in second * ticks_per_second..(second + 1) * ticks_per_second {
-      if at % @ticks_per_burst == 0 {
-        rank = draw_rank(edit rng, 0)
-        for _ in 0..@burst { _ = queue.offer((), rank, now) }
-      }
-
-      for _ in 0..@steady + if second < 10 { @rush } else { 0 } {
-        _ = queue.offer((), draw_rank(edit rng, 0), now)
-      }
-
-      for _ in 0..if @checks_size { min(queue.size(), 10) } else { 10 } { _ = queue.take(now) }
-      now += tick
-    }
-
-    (traffic, _) = queue.end_interval(now)
+    traffic = service.run_interval(ticks_per_second, elapsed => @draw_requests(edit rng, elapsed))
     if second >= seconds {
       counts.arrived += traffic.arrived
       counts.admitted += traffic.admitted
