@@ -3,8 +3,9 @@
 import random
 import shedder { Rank, Shedder }
 import /test/helpers { draw_rank }
-import ./queues { PackageQueue }
-import ./services { Service, tick, ticks_per_second }
+import ./crowds { Simulation }
+import ./queues { OwnQueue, PackageQueue }
+import ./services { Callers, Service, capacity, tick, ticks_per_second }
 
 // An interval ends each second.
 data Plan {
@@ -125,4 +126,49 @@ test "a plain shedder takes such bursts for an overload, unless its queue holds 
   }
 
   expect low <= 100 * started / (300 * 300) <= high
+}
+
+// The short queue drops half of the requests, whatever their rank, but no wait reaches the target.
+test "if drops aren't reported, a queue shows an overload only if it holds the target delay" {
+  (limit, is_noticed) = each((20, false), (100, true))
+  var sim = Simulation { service: Service { queue: OwnQueue { limit } } }
+  last = sim.run(30, rate: 2000)[29]
+  expect (last.admitted < last.arrived) == is_noticed
+  expect (last.admitted < capacity * 11 / 10) == is_noticed
+}
+
+test "with a queue of 15 at twice the capacity, few are dropped and none that are important" {
+  callers = each(Callers.send_everything, Callers.know_the_cutoff)
+  service = Service { queue: PackageQueue(limit: 15), callers }
+  var sim = Simulation { service, rng: random.new(each(1, 2, 3)) }
+  _ = sim.run(60, rate: 2000)
+  sim.service.start_measuring()
+  settled = sim.run(60, rate: 2000)
+  admitted = settled.sum(traffic => traffic.admitted)
+  dropped = settled.sum(traffic => traffic.dropped)
+  started = settled.sum(traffic => traffic.started)
+  expect sim.service.turned_away[200] == 0  // That's the importance of the important ones.
+  expect dropped * 100 <= admitted * 5
+  expect started >= 60 * capacity * 85 / 100
+}
+
+// README.md gives these figures.
+test "a very short queue leaves the service partly idle" {
+  (limit, expected_percent) = each((5, 50), (10, 86), (15, 92), (100, 98))
+  callers = each(Callers.send_everything, Callers.know_the_cutoff)
+  var sim = Simulation { service: Service { queue: PackageQueue(limit), callers } }
+  _ = sim.run(60, rate: 2000)
+  busy_percent = 100 * sim.run(60, rate: 2000).sum(traffic => traffic.started) / (60 * capacity)
+  expect busy_percent == expected_percent
+}
+
+test "a pause sheds nobody unless it spans two intervals, with no time to spare in either" {
+  (rate, start, does_shed) =
+    each((700, 2.2s, false), (700, 2.85s, false), (900, 2.2s, false), (900, 2.85s, true))
+
+  service = Service { queue: PackageQueue(limit: 15), pause: (start, start + 300ms) }
+  var sim = Simulation { service }
+  intervals = sim.run(8, rate)
+  expect intervals.sum(traffic => traffic.dropped) > 150
+  expect intervals.any(traffic => traffic.admitted < traffic.arrived) == does_shed
 }
