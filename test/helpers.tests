@@ -11,3 +11,5 @@ pub fn draw_rank(edit rng: random.Rng, importance: Importance) -> Rank {
 }
 
 pub fn pick<T: Copy>(edit rng: random.Rng, choices: [T]) -> T { choices[rng.below(choices.size)] }
+
+pub fn percent(part: Int, whole: Int) -> F64 { F64(100 * part) / F64(whole) }

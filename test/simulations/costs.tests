@@ -2,7 +2,7 @@
 
 import random
 import request_queue { RequestQueue }
-import /test/helpers { draw_rank }
+import /test/helpers { draw_rank, percent }
 
 // A queue and its workers. A request is just how long it takes, and its importance.
 type Pool { queue: RequestQueue<(Duration, u8)>, busy_until: List<MonotonicTime> }
@@ -30,7 +30,7 @@ fn Pool.start_work(edit self, now: MonotonicTime) -> Int {
 // Each second has 500 important requests that take 10ms, and 15 others that take 1s. The costly
 // ones go to the last pool. Returns the percent of the important ones that didn't start in the last
 // 300s.
-fn percent_turned_away(take pools: List<Pool>, seed: u64) -> Int {
+fn percent_turned_away(take pools: List<Pool>, seed: u64) -> F64 {
   var rng = random.new(seed), started = 0
   for ms in 0..600_000 {
     now = Clock.monotonic() + 1ms * ms
@@ -48,11 +48,11 @@ fn percent_turned_away(take pools: List<Pool>, seed: u64) -> Int {
     }
   }
 
-  100 * (300 * 500 - started) / (300 * 500)
+  percent(300 * 500 - started, 300 * 500)
 }
 
 test "costly requests get important ones turned away, unless they have their own queue" {
-  (seed, percent) = each((1, 10), (2, 32), (3, 21))
-  expect percent_turned_away([Pool.new(workers: 6), Pool.new(workers: 4)], u64(seed)) == 0
-  expect percent_turned_away([Pool.new(workers: 10)], u64(seed)) == percent
+  (seed, rounded_down) = each((1, 10.0), (2, 32.0), (3, 21.0))
+  expect percent_turned_away([Pool.new(workers: 6), Pool.new(workers: 4)], u64(seed)) < 1.0
+  expect percent_turned_away([Pool.new(workers: 10)], u64(seed)).floor() == rounded_down
 }

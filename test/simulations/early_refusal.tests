@@ -4,7 +4,7 @@
 import downstreams { Downstreams }
 import random
 import shedder { Period }
-import /test/helpers { draw_rank }
+import /test/helpers { draw_rank, percent }
 import ./queues { PackageQueue }
 import ./services { Service, takes_per_tick }
 
@@ -42,8 +42,7 @@ fn Plan.run(
   started
 }
 
-// These are in whole percent, rounded down.
-data Outcome { important_turned_away: Int, busy: Int }
+data Outcome { percent_important_lost: F64, percent_busy: F64 }
 
 // Runs `intervals` to settle, and then measures as many again.
 fn Plan.measure(self, intervals: Int, seed: u64) -> Outcome {
@@ -55,8 +54,8 @@ fn Plan.measure(self, intervals: Int, seed: u64) -> Outcome {
   started = @run(edit service, edit rng, intervals)
   ticks = intervals * @ticks_per_interval
   Outcome {
-    important_turned_away: 100 * service.turned_away[important] / (ticks * @important_per_tick),
-    busy: 100 * started / (ticks * 10),
+    percent_important_lost: percent(service.turned_away[important], ticks * @important_per_tick),
+    percent_busy: percent(started, ticks * takes_per_tick),
   }
 }
 
@@ -67,11 +66,11 @@ test "callers that refuse early don't flood the service again and again" {
   )
 
   outcome = plan.measure(intervals, seed: each(1, 2, 3))
-  expect outcome.important_turned_away == 0 and outcome.busy >= 90
+  expect outcome.percent_important_lost < 1.0 and outcome.percent_busy >= 90.0
 }
 
 // The important requests fit, and the others are 2 to 10 times the capacity.
-test "whatever their rates and the interval, early refusal costs important users nothing" (
+test "whatever their rates and the interval, early refusal costs important users under 1%" (
   seed: u64,
 ) {
   var rng = random.new(seed)
@@ -82,7 +81,7 @@ test "whatever their rates and the interval, early refusal costs important users
   }
 
   outcome = plan.measure(intervals: 6000 / plan.ticks_per_interval, seed)
-  expect outcome.important_turned_away == 0 and outcome.busy >= 90
+  expect outcome.percent_important_lost < 1.0 and outcome.percent_busy >= 90.0
 }
 
 // README.md gives this as the limit of the rule.
@@ -94,5 +93,5 @@ test "a report that lasts for 40 intervals still lets its caller flood the servi
     max_age: 10s,
   }
 
-  expect 8 <= plan.measure(intervals: 1200, seed: 1).important_turned_away <= 9
+  expect 8.0 <= plan.measure(intervals: 1200, seed: 1).percent_important_lost < 10.0
 }
