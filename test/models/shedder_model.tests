@@ -1,4 +1,4 @@
-// Compares a shedder with a plain model of the rules in README.md, over long drawn runs of calls.
+// Compares a shedder with a plain model of the rules in RULES.md, over long drawn runs of calls.
 // The model keeps lists where the shedder keeps totals, and shares no code with it.
 
 import random

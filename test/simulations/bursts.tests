@@ -123,7 +123,7 @@ test "the package's queue lets everyone back in however a short batch is timed" 
   expect plan.run(PackageQueue(limit: 1000), seed)[300..].sum() == 0
 }
 
-// README.md gives these as the limits of the rules.
+// RULES.md gives these as the limits of the rules.
 test "a burst that outlasts its interval can keep users out for good" {
   plan = Plan { batch: 800, steps_per_batch: 5000 }
   turned_away = plan.run_either(has_own_queue: each(false, true))[300..].sum()

@@ -84,7 +84,7 @@ test "whatever their rates and the interval, early refusal costs important users
   expect outcome.percent_important_lost < 1.0 and outcome.percent_busy >= 90.0
 }
 
-// README.md gives this as the limit of the rule.
+// RULES.md gives this as the limit of the rule.
 test "a report that lasts for 40 intervals still lets its caller flood the service" {
   plan = Plan {
     ticks_per_interval: 25,

@@ -107,7 +107,7 @@ test "a hot group at the lowest rank seldom gets important users refused" {
   expect intervals_refusing <= 600 * 15 / 100
   expect started >= 600 * capacity * 80 / 100
 
-  // README.md gives these figures.
+  // RULES.md gives these figures.
   expect 6 <= 100 * intervals_refusing / 600 <= 7
   expect 87 <= 100 * started / (600 * capacity) <= 88
 }

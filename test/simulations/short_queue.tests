@@ -103,7 +103,7 @@ test "any queue that keeps its workers busy sheds a real overload" (seed: u64) {
   expect counts.started * 100 >= 30 * 1000 * 65
 }
 
-// README.md gives these as the limits of the rule.
+// RULES.md gives these as the limits of the rule.
 test "bursts that leave too little time to spare are shed until they leave enough" {
   counts = Plan { limit: 25, burst: 30, ticks_per_burst: 4 }.measure(seconds: 300)
   expect 100 * counts.admitted / counts.arrived == 70
@@ -152,7 +152,7 @@ test "with a queue of 15 at twice the capacity, few are dropped and none that ar
   expect started >= 60 * capacity * 85 / 100
 }
 
-// README.md gives these figures.
+// RULES.md gives these figures.
 test "a very short queue leaves the service partly idle" {
   (limit, expected_percent) = each((5, 50), (10, 86), (15, 92), (100, 98))
   callers = each(Callers.send_everything, Callers.know_the_cutoff)
